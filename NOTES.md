@@ -1,0 +1,20 @@
+# Notes
+
+## Open questions
+- The spec doesn't say how a caller ranks the features. Here the first one listed is the most
+  important, and the last is relaxed first.
+- The spec doesn't promise a fixed sample size. A caller gets one by listing the probability as the
+  first feature. It isn't added for them, since that could round one more record than they have
+  features.
+
+## Rules that must always hold
+1. Each record is chosen with the probability that I gave it, however small that is.
+2. The chosen records, weighted by inverse probability, add up to my population's totals, apart from
+   the rounding of at most one record per feature.
+3. A feature is never given up while a less important one is still kept.
+4. The imbalance that I'm told is the imbalance of the sample that I got.
+5. My sample has only my records, none of them twice, and every one whose probability is 1.
+6. Numbers that make no sense are refused, and never turned into a sample.
+7. A draw always ends, and twice the records take about twice the time.
+
+Rules 1 to 4 hold up to floating-point error.
