@@ -1,0 +1,67 @@
+// The numbers that a draw needs from its caller's records, read once and checked.
+
+// The most that a feature's weighted values may add up to. It's a little under the largest F64, so
+// that rounding can't push a total over.
+const largest_total = 1e308
+
+// Records and features are named by their positions, which start at 0.
+pub type Invalid =
+  | probability(record: Size)
+  | feature_count(record: Size)
+  | not_finite(record: Size, feature: Size)
+  | too_large(feature: Size)
+
+Invalid is Shown {
+  fn text(self) -> Text {
+    match self {
+      :probability(record) => "record {record} needs a probability above 0 and at most 1"
+      :feature_count(record) => "record {record} doesn't have as many features as record 0"
+      :not_finite(record, feature) => "feature {feature} of record {record} isn't a finite number"
+      :too_large(feature) => "feature {feature} could overflow when it's weighted and added up"
+    }
+  }
+}
+
+pub type Population {
+  pub readonly probabilities: List<F64>,
+  pub readonly feature_count: Size,
+  values: List<F64>,  // Each record's features in turn.
+}
+
+// Calls each function once for each record, in order.
+pub fn Population.of<T>(
+  records: [T],
+  probability_of: fn(T) -> F64,
+  features_of: fn(T) -> List<F64>,
+) -> Population fails Invalid {
+  var probabilities = List<F64>(), values = List<F64>(), weighted_totals = List<F64>()
+  for index, record in records {
+    probability = probability_of(record)
+    if not (0.0 < probability <= 1.0) { fail :probability(index) }
+
+    features = features_of(record)
+    if index == 0 { weighted_totals.grow_to(features.size, 0.0) }
+    if features.size != weighted_totals.size { fail :feature_count(index) }
+
+    // Overflow is judged on all the records. Refusing only the samples that overflow would bias
+    // the ones that are left.
+    for feature, value in features {
+      if not value.is_finite() { fail :not_finite(index, feature) }
+      weighted_totals[feature] += value.abs() / probability
+      if weighted_totals[feature] > largest_total { fail :too_large(feature) }
+    }
+
+    probabilities.push(probability)
+    values.extend(features)
+  }
+
+  Population { probabilities, feature_count: weighted_totals.size, values }
+}
+
+pub fn Population.size(self) -> Size { @probabilities.size }
+
+pub fn Population.features(self, record: Size) -> [F64] {
+  require record < @size()
+
+  @values[record * @feature_count..(record + 1) * @feature_count]
+}
