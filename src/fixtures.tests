@@ -1,4 +1,5 @@
-// Records that the tests share.
+// Records and helpers that the tests share.
+import random
 import ./population { Population }
 
 pub data Row { probability: F64, features: List<F64> }
@@ -7,4 +8,54 @@ pub fn row(probability: F64, take features: List<F64>) -> Row { Row { probabilit
 
 pub fn population_of(rows: [Row]) -> Population {
   Population.of(rows, each_row => each_row.probability, each_row => each_row.features)
+}
+
+// Returns rows with small whole features, so that ties, zeros and repeated records are common.
+// Every probability is below 1.
+pub fn tied_rows(edit rng: random.Rng, count: Size, feature_count: Size) -> List<Row> {
+  List.filled_by(count, _ => {
+    probability = [0.5, 0.25, 0.75, 0.1, 1.0 / 3.0][rng.below(5)]
+    row(probability, List.filled_by(feature_count, _ => F64(rng.between(-1, 2))))
+  })
+}
+
+// Returns rows with extreme probabilities below 1, and features that have outliers, come in very
+// different units and nearly repeat each other.
+pub fn awkward_rows(edit rng: random.Rng, count: Size, feature_count: Size) -> List<Row> {
+  units = List.filled_by(feature_count, _ => 10.0.powi(rng.between(-150, 150)))
+  List.filled_by(count, _ => {
+    small = 0.9 * 10.0.pow(-12.0 * rng.float())
+    probability = [small, 1.0 - small, 0.05 + 0.9 * rng.float()][rng.below(3)]
+    common = rng.normal()
+    features = units.map(unit => {
+      outlier = rng.normal() * 10.0.powi(rng.between(-12, 12))
+      unit * [0.0, probability, common, common + 1e-11 * rng.normal(), outlier][rng.below(5)]
+    })
+
+    row(probability, features)
+  })
+}
+
+// Steers a random process down each of its paths in turn, so that a test can add up exact
+// probabilities where it would otherwise have to count samples.
+pub type Paths { choices: List<Bool> = [], depth: Size = 0, pub readonly probability: F64 = 1.0 }
+
+pub fn Paths.new() -> Paths { Paths {} }
+
+pub fn Paths.happens(edit self, chance: F64) -> Bool {
+  expect 0.0 <= chance <= 1.0
+  if @depth == @choices.size { @choices.push(chance > 0.0) }
+  choice = @choices[@depth]
+  @depth += 1
+  @probability *= if choice { chance } else { 1.0 - chance }
+  choice
+}
+
+// Starts the next path, or returns false if there are no more.
+pub fn Paths.next(edit self) -> Bool {
+  last_true = @choices.find_last_where(choice => choice) else return false
+  @choices.truncate(last_true)
+  @choices.push(false)
+  (@depth, @probability) = (0, 1.0)
+  true
 }

@@ -1,0 +1,88 @@
+import math
+import random
+import ./fixtures { Paths, Row, awkward_rows, population_of, row, tied_rows }
+
+type FewRecords = Int where 0 <= it <= 8
+type FeatureCount = Int where 0 <= it <= 5
+
+fn fly_in_order(rows: [Row], happens: fn(F64) -> Bool) -> Walk {
+  Walk.fly(population_of(rows), List.filled_by(rows.size, i => Size(i)), happens)
+}
+
+fn any_rows(edit rng: random.Rng, count: Size, feature_count: Size) -> List<Row> {
+  if rng.chance(0.5) {
+    tied_rows(edit rng, count, feature_count)
+  } else {
+    awkward_rows(edit rng, count, feature_count)
+  }
+}
+
+fn Walk.weights(self, rows: [Row]) -> List<F64> {
+  var weights = List.filled_by(rows.size, i => {
+    if @is_chosen[i] { 1.0 / rows[i].probability } else { 0.0 }
+  })
+
+  for walker in @walkers { weights[walker.record] = walker.weight }
+  weights
+}
+
+fn Walk.keeps_total(self, rows: [Row], feature: Size) -> Bool {
+  values = rows.map(each_row => each_row.features[feature])
+  error = math.exact_dot(@weights(rows), values) - math.exact_sum(values)
+  error.abs() <= 1e-10 * values.sum(value => value.abs())
+}
+
+test "a step goes as far as it can, and the longer way is the less likely" {
+  rows = [row(0.5, [1.0]), row(0.8, [1.0])]
+  is_long = each(true, false)
+  walk = fly_in_order(rows, chance => {
+    expect chance.is_near(0.2, 1e-15)
+    is_long
+  })
+
+  expect walk.weights(rows) == if is_long { [2.0, 0.0] } else { [0.75, 1.25] }
+}
+
+test "two records that reach their limits together are both decided" {
+  is_long = each(true, false)
+  walk = fly_in_order([row(0.3, [0.3]), row(0.7, [0.7])], _ => is_long)
+  expect walk.undecided().is_empty() and walk.is_chosen == [is_long, not is_long]
+}
+
+test "the flight keeps every total, and leaves at most one record per feature" (
+  seed: u32,
+  count: u8,
+  feature_count: FeatureCount,
+) {
+  var rng = random.new(seed)
+  rows = any_rows(edit rng, count, feature_count)
+  walk = fly_in_order(rows, chance => rng.chance(chance))
+  expect walk.undecided().size <= feature_count
+  for feature in 0..feature_count { expect walk.keeps_total(rows, feature) }
+}
+
+test "features that repeat others leave no more records undecided" (seed: u32) {
+  var rng = random.new(seed)
+  rows = List.filled_by(50, _ => {
+    (x, y) = (rng.normal(), rng.normal())
+    row(0.3, [x, y, 0.1 * x - 0.7 * y, 0.0, x])
+  })
+
+  expect fly_in_order(rows, chance => rng.chance(chance)).undecided().size == 2
+}
+
+test "over all of the flight's paths, each weight averages 1" (
+  seed: u32,
+  count: FewRecords,
+  feature_count: FeatureCount,
+) {
+  var rng = random.new(seed), paths = Paths.new(), means = List.filled(count, 0.0)
+  rows = any_rows(edit rng, count, feature_count)
+  loop {
+    walk = fly_in_order(rows, chance => paths.happens(chance))
+    for i, weight in walk.weights(rows) { means[i] += paths.probability * weight }
+    if not paths.next() { break }
+  }
+
+  for mean in means { expect mean.is_near(1.0, 1e-10) }
+}
