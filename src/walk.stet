@@ -53,6 +53,16 @@ fn feature_units(population: Population) -> List<F64> {
   totals.map(total => if total == 0.0 { 1.0 } else { total })
 }
 
+// Decides the remaining records, by giving up the features one at a time, from last to first.
+pub fn Walk.land<E>(edit self, happens: fn(F64) -> Bool fails E) fails E {
+  while not @walkers.is_empty() { @relax_last_feature(happens) }
+}
+
+fn Walk.relax_last_feature<E>(edit self, happens: fn(F64) -> Bool fails E) fails E {
+  @basis = Basis.new(@basis.dimension - 1)
+  @advance(happens)
+}
+
 pub fn Walk.undecided(self) -> List<Size> { @walkers.map(walker => walker.record) }
 
 // Takes steps until the walkers are independent, when any further move would change a total.

@@ -86,3 +86,41 @@ test "over all of the flight's paths, each weight averages 1" (
 
   for mean in means { expect mean.is_near(1.0, 1e-10) }
 }
+
+test "the landing keeps the earlier features' totals as it gives up each later one" (
+  seed: u32,
+  count: u8,
+  feature_count: FeatureCount,
+) {
+  var rng = random.new(seed)
+  rows = any_rows(edit rng, count, feature_count)
+  var walk = fly_in_order(rows, chance => rng.chance(chance))
+  for kept in reverse 0..feature_count {
+    if walk.undecided().is_empty() { break }
+
+    walk.relax_last_feature(chance => rng.chance(chance))
+    expect walk.undecided().size <= kept
+    for feature in 0..kept { expect walk.keeps_total(rows, feature) }
+  }
+}
+
+test "over all paths to a landing, each record is chosen with its probability" (
+  seed: u32,
+  count: FewRecords,
+  feature_count: FeatureCount,
+) {
+  var rng = random.new(seed), paths = Paths.new(), chances = List.filled(count, 0.0)
+  rows = any_rows(edit rng, count, feature_count)
+  loop {
+    var walk = fly_in_order(rows, chance => paths.happens(chance))
+    walk.land(chance => paths.happens(chance))
+    for i, is_chosen in walk.is_chosen {
+      if is_chosen { chances[i] += paths.probability }
+    }
+
+    if not paths.next() { break }
+  }
+
+  // The error is relative, so this holds a probability of 1e-12 to ten digits.
+  for i, chance in chances { expect (chance / rows[i].probability).is_near(1.0, 1e-10) }
+}
