@@ -60,6 +60,12 @@ pub fn Population.of<T>(
 
 pub fn Population.size(self) -> Size { @probabilities.size }
 
+pub fn Population.is_certain(self, record: Size) -> Bool {
+  require record < @size()
+
+  @probabilities[record] == 1.0
+}
+
 pub fn Population.features(self, record: Size) -> [F64] {
   require record < @size()
 

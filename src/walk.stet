@@ -45,8 +45,8 @@ pub fn Walk.fly<E>(population: Population, order: [Size], happens: fn(F64) -> Bo
 // so they don't count, and they're often the largest.
 fn feature_units(population: Population) -> List<F64> {
   var totals = List.filled(population.feature_count, 0.0)
-  for record, probability in population.probabilities {
-    if probability == 1.0 { continue }
+  for record in 0..population.size() {
+    if population.is_certain(record) { continue }
     for i, value in population.features(record) { totals[i] += value.abs() }
   }
 
