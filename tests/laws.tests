@@ -1,0 +1,114 @@
+// The spec's laws, tested through the public interface alone.
+import cube { Sample }
+import math
+import random
+import ../src/fixtures { Row, awkward_rows, row, tied_rows }
+
+type FeatureCount = Int where 0 <= it <= 6
+
+fn draw_rows(rows: [Row], uniform: fn() -> F64) -> Sample {
+  cube.draw(rows, each_row => each_row.probability, each_row => each_row.features, uniform)
+}
+
+// Works out each imbalance afresh, and expects it to be reported and explained by the rounding.
+fn expect_balanced(rows: [Row], sample: Sample) {
+  feature_count = rows[0].features.size
+  expect sample.balances.size == feature_count and sample.rounded.size <= feature_count
+  for feature, balance in sample.balances {
+    values = rows.map(each_row => each_row.features[feature])
+    weighted = rows.map(each_row => each_row.features[feature] / each_row.probability)
+    terms = sample.chosen.map(record => weighted[record])
+    expect balance.total == math.exact_sum(values) and balance.estimate == math.exact_sum(terms)
+    expect balance.imbalance == math.exact_sum(terms + values.map(value => -value))
+
+    // The first feature answers for one rounded record, the second for two, and so on.
+    largest_first = sample.rounded.map(record => weighted[record].abs()).sorted_by(size => -size)
+    rounding = largest_first.first_items(feature + 1).sum()
+    float_error = 1e-10 * (values.sum(value => value.abs()) + terms.sum(term => term.abs()))
+    expect balance.imbalance.abs() <= rounding + float_error
+  }
+}
+
+test "totals are reproduced apart from one rounded record per feature" (
+  seed: u32,
+  count: u8,
+  feature_count: FeatureCount,
+  has_ties: Bool,
+) {
+  var rng = random.new(seed)
+  uncertain = if has_ties {
+    tied_rows(edit rng, count, feature_count)
+  } else {
+    awkward_rows(edit rng, count, feature_count)
+  }
+
+  rows = [row(1.0, List.filled(feature_count, 3.0))] + uncertain
+  expect_balanced(rows, draw_rows(rows, () => rng.float()))
+}
+
+test "the totals don't depend on the random numbers being any good" (
+  seed: u32,
+  feature_count: FeatureCount,
+) {
+  var rng = random.new(seed)
+  rows = tied_rows(edit rng, 40, feature_count)
+  for number in [0.0, 0.5, 1.0 - F64.epsilon() / 2.0] {
+    expect_balanced(rows, draw_rows(rows, () => number))
+  }
+}
+
+test "there may be more features than records" (seed: u32) {
+  var rng = random.new(seed)
+  rows = awkward_rows(edit rng, 5, 20)
+  expect_balanced(rows, draw_rows(rows, () => rng.float()))
+}
+
+test "with the probability as the first feature, the sample's size is fixed" (seed: u32) {
+  var rng = random.new(seed)
+  sizes = List.filled_by(60, _ => 1.0 + rng.float())
+  rows = sizes.map(size => {
+    probability = 12.0 * size / sizes.sum()
+    row(probability, [probability, rng.normal(), rng.normal().powi(9)])
+  })
+
+  expect draw_rows(rows, () => rng.float()).chosen.size == 12
+}
+
+test "each group gets its exact share, even if the groups repeat the first feature" (seed: u32) {
+  var rng = random.new(seed)
+  shares = [0.1, 0.2, 0.7]
+  rows = List.filled_by(90, record => {
+    probability = shares[record % 3]
+    groups = List.filled_by(3, group => if record % 3 == group { probability } else { 0.0 })
+    row(probability, [probability] + groups + [1e6 * rng.normal()])
+  })
+
+  chosen = draw_rows(rows, () => rng.float()).chosen
+  expect List.filled_by(3, group => chosen.count(record => record % 3 == group)) == [3, 6, 21]
+}
+
+test "over many draws, each record comes up as often as its probability says" {
+  draws = 20_000
+  probabilities = [0.01, 0.1, 0.25, 0.5, 0.5, 0.8, 0.99, 1.0]
+  values = [5.0, -3.0, 900.0, 0.0, 2.0, 2.0, 40.0, 7.0]
+  rows = List.filled_by(8, i => row(probabilities[i], [probabilities[i], values[i]]))
+
+  var rng = random.new(2027), counts = List.filled(8, 0.0)
+  for _ in 0..draws {
+    for record in draw_rows(rows, () => rng.float()).chosen { counts[record] += 1.0 }
+  }
+
+  for record, probability in probabilities {
+    standard_error = (probability * (1.0 - probability) / F64(draws)).sqrt()
+    expect (counts[record] / F64(draws)).is_near(probability, 4.0 * standard_error)
+  }
+}
+
+test "the order of the records doesn't favour any pair" {
+  rows = List.filled(4, row(0.5, [0.5]))
+  var rng = random.new(2027), counts = Map<List<Size>, Int>()
+  for _ in 0..6000 { counts.increment(draw_rows(rows, () => rng.float()).chosen) }
+
+  // Each of the six pairs is expected 1000 times, with a standard error of 29.
+  expect counts.size == 6 and counts.all((_, count) => (count - 1000).abs() <= 116)
+}
