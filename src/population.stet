@@ -71,3 +71,11 @@ pub fn Population.features(self, record: Size) -> [F64] {
 
   @values[record * @feature_count..(record + 1) * @feature_count]
 }
+
+// Starts to load a record's numbers into the processor's cache.
+pub fn Population.prefetch(self, record: Size) {
+  require record < @size()
+
+  @probabilities.prefetch(record)
+  @values.prefetch(record * @feature_count)
+}

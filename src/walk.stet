@@ -10,6 +10,9 @@ import ./population { Population }
 // A weight that's within this share of a limit has reached it, and differs only by rounding.
 const limit_tolerance = 1e-12
 
+// Records are visited out of order, so each is fetched from memory this many turns early.
+const look_ahead = 8
+
 // An undecided record. Its full weight is infinite if its probability is too small to invert.
 type Walker { record: Size, features: List<F64>, weight: F64, full_weight: F64 }
 
@@ -29,7 +32,9 @@ pub fn Walk.fly<E>(population: Population, order: [Size], happens: fn(F64) -> Bo
   }
 
   units = feature_units(population)
-  for record in order {
+  for at, record in order {
+    if order.get(at + look_ahead) is some(upcoming) { population.prefetch(upcoming) }
+
     var features = copy population.features(record)
     for i, unit in units { features[i] /= unit }
     full_weight = 1.0 / population.probabilities[record]
