@@ -18,6 +18,9 @@ const largest_coefficient = 1e100
 // The axes are orthonormal. Vector i is a combination of axes 0 to i, and coordinates[i] has those
 // i + 1 amounts, the last of which is positive.
 pub type Basis { pub readonly dimension: Size, axes: List<List<F64>>, coordinates: List<List<F64>> }
+  claim @axes.size <= @dimension and @coordinates.size == @axes.size
+  claim every axis in @axes { axis.size == @dimension }
+  claim every i, column in @coordinates { column.size == i + 1 }
 
 // A dependency has a coefficient for each vector in the basis, and then one for the new vector.
 // The combination adds up to zero, and at least one coefficient is 1 or more in magnitude.
@@ -30,6 +33,12 @@ pub fn Basis.size(self) -> Size { @axes.size }
 // Appends a vector if it's independent of those here. Its entries have to be between -1 and 1.
 pub fn Basis.add(edit self, vector: [F64]) -> Addition {
   require vector.size == @dimension
+
+  claim @dimension == old @dimension
+  claim match result {
+    :added => @size() == (old self).size() + 1
+    :dependent(coefficients) => identical(self, old self) and coefficients.size == @size() + 1
+  }
 
   tolerance = max(dependence_tolerance * length(vector), negligible_length)
   var residual = copy vector, amounts = List.filled(@size() + 1, 0.0), distance = 0.0
@@ -57,6 +66,10 @@ pub fn Basis.add(edit self, vector: [F64]) -> Addition {
 
 // Turns a dependent vector's amounts along the axes into a dependency, by back substitution.
 fn Basis.dependency(self, take amounts: List<F64>) -> List<F64> {
+  require amounts.size == @size() + 1
+
+  claim result.size == @size() + 1
+
   var coefficients = amounts
   coefficients[@size()] = -1.0
   for i, column in reverse @coordinates {
@@ -77,9 +90,17 @@ fn Basis.dependency(self, take amounts: List<F64>) -> List<F64> {
 pub fn Basis.remove(edit self, index: Size) {
   require index < @size()
 
+  claim @dimension == old @dimension and @size() == (old self).size() - 1
+
   // Each later vector now has one coordinate too many. Rotating two axes clears it.
   _ = @coordinates.remove(index)
   for i in index..@coordinates.size {
+    invariant every j, column in @coordinates {
+      column.size == if j < i { j + 1 } else { j + 2 }
+    }
+
+    invariant every axis in @axes { axis.size == @dimension }
+
     rotation = Rotation.clearing(@coordinates[i][i], @coordinates[i][i + 1])
     for edit column in @coordinates[i..] {
       (column[i], column[i + 1]) = rotation.apply(column[i], column[i + 1])
