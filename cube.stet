@@ -44,10 +44,14 @@ pub fn draw<T>(
   features_of: fn(T) -> List<F64>,
   uniform: fn() -> F64,
 ) -> Sample fails Invalid | BadRandomNumber {
+  claim terminates
+
   draw_from(Population.of(records, probability_of, features_of), uniform)
 }
 
 fn draw_from(frame: Population, uniform: fn() -> F64) -> Sample fails BadRandomNumber {
+  claim if succeeds { result.rounded.size <= frame.feature_count }
+
   // Any order gives the right probabilities. But in a fixed one, some neighbours could never be
   // chosen together.
   var order = positions_where(frame.size(), record => not frame.is_certain(record))
@@ -65,6 +69,8 @@ fn draw_from(frame: Population, uniform: fn() -> F64) -> Sample fails BadRandomN
 }
 
 fn positions_where(count: Size, matches: fn(Size) -> Bool) -> List<Size> {
+  claim every position in result { position < count }
+
   var positions = List<Size>()
   for position in 0..count {
     if matches(position) { positions.push(position) }
@@ -74,6 +80,8 @@ fn positions_where(count: Size, matches: fn(Size) -> Bool) -> List<Size> {
 }
 
 fn shuffle(edit order: [Size], uniform: fn() -> F64) fails BadRandomNumber {
+  claim is_permutation(order, old order)
+
   for i in 1..order.size {
     other = (checked(uniform()) * F64(i + 1)).to_int(0, i) else panic("the number is below 1")
     order.swap(i, other)

@@ -19,12 +19,32 @@ type Walker { record: Size, features: List<F64>, weight: F64, full_weight: F64 }
 // The basis holds the features of the first few walkers, in the same order. Its dimension is the
 // number of features that are being kept.
 pub type Walk { pub readonly is_chosen: List<Bool>, walkers: List<Walker>, basis: Basis }
+  claim @basis.size() <= @walkers.size
+  claim every walker in @walkers {
+    walker.record < @is_chosen.size and walker.features.size >= @basis.dimension
+  }
+
+  claim every method { @is_chosen.size == old @is_chosen.size }
+
+// Whether the walk has gone as far as it can without giving up a feature.
+pub spec fn Walk.is_at_rest(self) -> Bool { @walkers.size == @basis.size() }
+
+pub spec fn Walk.undecided_count(self) -> Int { @walkers.size }
 
 // Decides all but at most one record per feature, without changing any total. It takes in the
 // records that `order` lists, and leaves the others unchosen. `happens(chance)` has to return true
 // with that chance.
 pub fn Walk.fly<E>(population: Population, order: [Size], happens: fn(F64) -> Bool fails E) -> Walk
     fails E {
+  proved require every record in order { record < population.size() }
+
+  claim terminates
+  claim if succeeds {
+    result.is_at_rest() and result.is_chosen.size == population.size()
+  }
+
+  claim if succeeds { result.undecided_count() <= population.feature_count }
+
   var walk = Walk {
     is_chosen: List.filled(population.size(), false),
     walkers: [],
@@ -33,6 +53,9 @@ pub fn Walk.fly<E>(population: Population, order: [Size], happens: fn(F64) -> Bo
 
   units = feature_units(population)
   for at, record in order {
+    invariant walk.is_at_rest() and walk.basis.dimension == population.feature_count
+    invariant walk.is_chosen.size == population.size()
+
     if order.get(at + look_ahead) is some(upcoming) { population.prefetch(upcoming) }
 
     var features = copy population.features(record)
@@ -60,10 +83,25 @@ fn feature_units(population: Population) -> List<F64> {
 
 // Decides the remaining records, by giving up the features one at a time, from last to first.
 pub fn Walk.land<E>(edit self, happens: fn(F64) -> Bool fails E) fails E {
-  while not @walkers.is_empty() { @relax_last_feature(happens) }
+  proved require @is_at_rest()
+
+  claim terminates
+  claim if succeeds { @undecided_count() == 0 }
+
+  while not @walkers.is_empty() {
+    invariant @is_at_rest()
+    decreases @basis.dimension
+
+    @relax_last_feature(happens)
+  }
 }
 
 fn Walk.relax_last_feature<E>(edit self, happens: fn(F64) -> Bool fails E) fails E {
+  require @basis.dimension > 0
+
+  claim @basis.dimension == old @basis.dimension - 1
+  claim if succeeds { @is_at_rest() }
+
   @basis = Basis.new(@basis.dimension - 1)
   @advance(happens)
 }
@@ -72,7 +110,12 @@ pub fn Walk.undecided(self) -> List<Size> { @walkers.map(walker => walker.record
 
 // Takes steps until the walkers are independent, when any further move would change a total.
 fn Walk.advance<E>(edit self, happens: fn(F64) -> Bool fails E) fails E {
+  claim @basis.dimension == old @basis.dimension
+  claim if succeeds { @is_at_rest() }
+
   while @basis.size() < @walkers.size {
+    decreases (@walkers.size, @walkers.size - @basis.size())
+
     match @basis.add(@walkers[@basis.size()].features[..@basis.dimension]) {
       :added => {}
       :dependent(direction) => {
@@ -89,6 +132,10 @@ type Move { distance: F64, stopper: Size }
 
 // Returns the longest move with this sign that keeps every weight within its limits.
 fn longest_move(walkers: [Walker], direction: [F64], sign: F64) -> Move {
+  require 1 <= direction.size <= walkers.size
+
+  claim result.stopper < direction.size
+
   var shortest = F64.infinity(), stopper = 0
   for i, rate in direction {
     if rate == 0.0 { continue }
@@ -106,6 +153,8 @@ fn longest_move(walkers: [Walker], direction: [F64], sign: F64) -> Move {
 // each record's probability. It asks about the less likely one, because a chance near 0 keeps its
 // precision and a chance near 1 doesn't. That chance is 0 if the move is infinitely long.
 fn fair_choice<E>(a: Move, b: Move, happens: fn(F64) -> Bool fails E) -> Move fails E {
+  claim if succeeds { identical(result, a) or identical(result, b) }
+
   (short, long) = if a.distance.abs() <= b.distance.abs() { (a, b) } else { (b, a) }
   ratio = (short.distance / long.distance).abs()
   if happens(ratio / (1.0 + ratio)) { long } else { short }
@@ -113,6 +162,10 @@ fn fair_choice<E>(a: Move, b: Move, happens: fn(F64) -> Bool fails E) -> Move fa
 
 // Makes a move, and decides the walker that stopped it along with any that tied.
 fn Walk.step(edit self, direction: [F64], move: Move) {
+  require move.stopper < direction.size <= @walkers.size
+
+  claim @walkers.size < old @walkers.size and @basis.dimension == old @basis.dimension
+
   for i, rate in reverse direction {
     edit walker = @walkers[i]
     near_zero = limit_tolerance * max(walker.weight, 1.0)
@@ -124,6 +177,10 @@ fn Walk.step(edit self, direction: [F64], move: Move) {
 }
 
 fn Walk.decide(edit self, position: Size, is_chosen: Bool) {
+  require position < @walkers.size
+
+  claim @walkers.size == old @walkers.size - 1 and @basis.dimension == old @basis.dimension
+
   walker = @walkers.remove(position)
   @is_chosen[walker.record] = is_chosen
   if position < @basis.size() { @basis.remove(position) }
