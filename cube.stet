@@ -46,11 +46,40 @@ pub fn draw<T>(
 ) -> Sample fails Invalid | BadRandomNumber {
   claim terminates
 
+  // A sample only comes from numbers that make sense.
+  claim if succeeds {
+    every record in records {
+      0.0 < probability_of(record) <= 1.0
+        and features_of(record).size == result.balances.size
+        and features_of(record).all(value => value.is_finite())
+    }
+  }
+
+  // It has only real records, none of them twice, and all of those that are certain.
+  claim if succeeds { are_ascending_positions(result.chosen, records.size) }
+  claim if succeeds {
+    every i, record in records {
+      if probability_of(record) == 1.0 { result.chosen.has(i) }
+    }
+  }
+
+  // At most one record per feature is rounded.
+  claim if succeeds { result.rounded.size <= result.balances.size }
+
   draw_from(Population.of(records, probability_of, features_of), uniform)
 }
 
 fn draw_from(frame: Population, uniform: fn() -> F64) -> Sample fails BadRandomNumber {
-  claim if succeeds { result.rounded.size <= frame.feature_count }
+  claim if succeeds {
+    result.rounded.size <= result.balances.size == frame.feature_count
+  }
+
+  claim if succeeds { are_ascending_positions(result.chosen, frame.size()) }
+  claim if succeeds {
+    every i in 0..frame.size() {
+      if frame.is_certain(i) { result.chosen.has(i) }
+    }
+  }
 
   // Any order gives the right probabilities. But in a fixed one, some neighbours could never be
   // chosen together.
@@ -68,8 +97,15 @@ fn draw_from(frame: Population, uniform: fn() -> F64) -> Sample fails BadRandomN
   Sample { chosen, rounded, balances: balance.measure(frame, chosen) }
 }
 
+spec fn are_ascending_positions(positions: [Size], count: Int) -> Bool {
+  every i, position in positions {
+    position < count and every j in 0..i { positions[j] < position }
+  }
+}
+
 fn positions_where(count: Size, matches: fn(Size) -> Bool) -> List<Size> {
-  claim every position in result { position < count }
+  claim are_ascending_positions(result, count)
+  claim every position in 0..count { result.has(position) == matches(position) }
 
   var positions = List<Size>()
   for position in 0..count {

@@ -34,6 +34,17 @@ pub fn Population.of<T>(
   probability_of: fn(T) -> F64,
   features_of: fn(T) -> List<F64>,
 ) -> Population fails Invalid {
+  claim if succeeds {
+    result.size() == records.size and every i, record in records {
+      0.0 < probability_of(record) <= 1.0
+        and result.probabilities[i] == probability_of(record)
+        and result.feature_count == features_of(record).size
+        and features_of(record).all(value => value.is_finite())
+    }
+  }
+
+  claim if succeeds and records.is_empty() { result.feature_count == 0 }
+
   var probabilities = List<F64>(), values = List<F64>(), weighted_totals = List<F64>()
   for index, record in records {
     probability = probability_of(record)
