@@ -45,6 +45,7 @@ pub fn draw<T>(
   uniform: fn() -> F64,
 ) -> Sample fails Invalid | BadRandomNumber {
   claim terminates
+  claim never panics except [scaled_below]
 
   // A sample only comes from numbers that make sense.
   claim if succeeds {
@@ -55,7 +56,15 @@ pub fn draw<T>(
     }
   }
 
-  // It has only real records, none of them twice, and all of those that are certain.
+  // A record is only blamed for a fault that it has.
+  claim if fails Invalid.probability(i) { not (0.0 < probability_of(records[i]) <= 1.0) }
+  claim if fails Invalid.feature_count(i) {
+    features_of(records[i]).size != features_of(records[0]).size
+  }
+
+  claim if fails Invalid.not_finite(i, feature) { not features_of(records[i])[feature].is_finite() }
+
+  // A sample has only real records, none of them twice, and all of those that are certain.
   claim if succeeds { are_ascending_positions(result.chosen, records.size) }
   claim if succeeds {
     every i, record in records {
@@ -118,10 +127,14 @@ fn positions_where(count: Size, matches: fn(Size) -> Bool) -> List<Size> {
 fn shuffle(edit order: [Size], uniform: fn() -> F64) fails BadRandomNumber {
   claim is_permutation(order, old order)
 
-  for i in 1..order.size {
-    other = (checked(uniform()) * F64(i + 1)).to_int(0, i) else panic("the number is below 1")
-    order.swap(i, other)
-  }
+  for i in 1..order.size { order.swap(i, scaled_below(i + 1, checked(uniform()))) }
+}
+
+// Turns a number that's at least 0 and below 1 into a position below `count`.
+fn scaled_below(count: Size, number: F64) -> Size {
+  require count > 0
+
+  (number * F64(count)).to_int(0, count - 1) else panic("the product never rounds up to the count")
 }
 
 // This tests the top of the range and not the bottom, which includes 0. Otherwise a chance that's

@@ -86,3 +86,8 @@ test "each function is called once per record, and the random source at most twi
 
   expect probabilities == 500 and features == 500 and numbers <= 1000
 }
+
+test "the largest random number picks the last position" (count: u32) {
+  expect scaled_below(Int(count) + 1, almost_one) == Int(count)
+  expect scaled_below(Int(count) + 1, 0.0) == 0
+}

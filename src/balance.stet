@@ -12,6 +12,8 @@ pub data Balance {
 // Returns each feature's balance. The sums are exact until they're returned, so a small imbalance
 // isn't lost beside a large total.
 pub fn measure(population: Population, chosen: [Size]) -> List<Balance> {
+  proved require every record in chosen { record < population.size() }
+
   var totals = List.filled(population.feature_count, ExactSum.new())
   var estimates = List.filled(population.feature_count, ExactSum.new())
   var imbalances = List.filled(population.feature_count, ExactSum.new())

@@ -27,6 +27,7 @@ pub type Population {
   pub readonly feature_count: Size,
   values: List<F64>,  // Each record's features in turn.
 }
+  claim @values.size == @probabilities.size * @feature_count
 
 // Calls each function once for each record, in order.
 pub fn Population.of<T>(
