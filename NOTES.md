@@ -18,3 +18,8 @@
 7. A draw always ends, and twice the records take about twice the time.
 
 Rules 1 to 4 hold up to floating-point error.
+
+## Other rules
+- Records are visited in a random order, so a list's order has no effect on which samples are likely.
+- If several records are bad, the refusal is about the first of them.
+- A refused population uses none of the caller's random numbers, and nor does a certain record.
