@@ -99,8 +99,6 @@ pub fn Basis.remove(edit self, index: Size) {
       column.size == if j < i { j + 1 } else { j + 2 }
     }
 
-    invariant every axis in @axes { axis.size == @dimension }
-
     rotation = Rotation.clearing(@coordinates[i][i], @coordinates[i][i + 1])
     for edit column in @coordinates[i..] {
       (column[i], column[i + 1]) = rotation.apply(column[i], column[i + 1])

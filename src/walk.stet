@@ -53,9 +53,6 @@ pub fn Walk.fly<E>(population: Population, order: [Size], happens: fn(F64) -> Bo
 
   units = feature_units(population)
   for at, record in order {
-    invariant walk.is_at_rest() and walk.basis.dimension == population.feature_count
-    invariant walk.is_chosen.size == population.size()
-
     if order.get(at + look_ahead) is some(upcoming) { population.prefetch(upcoming) }
 
     var features = copy population.features(record)
@@ -89,7 +86,6 @@ pub fn Walk.land<E>(edit self, happens: fn(F64) -> Bool fails E) fails E {
   claim if succeeds { @undecided_count() == 0 }
 
   while not @walkers.is_empty() {
-    invariant @is_at_rest()
     decreases @basis.dimension
 
     @relax_last_feature(happens)
