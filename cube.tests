@@ -1,11 +1,9 @@
 import random
-import ./src/fixtures { Row, row }
+import ./src/fixtures { Row, almost_one, row }
 
 fn draw_rows(rows: [Row], uniform: fn() -> F64) -> Sample {
   draw(rows, each_row => each_row.probability, each_row => each_row.features, uniform)
 }
-
-const almost_one = 1.0 - F64.epsilon() / 2.0
 
 test "an empty population gives an empty sample" {
   expect draw_rows([], () => 0.5) == Sample { chosen: [], rounded: [], balances: [] }

@@ -2,6 +2,9 @@
 import random
 import ./population { Population }
 
+// The largest random number.
+pub const almost_one = 1.0 - F64.epsilon() / 2.0
+
 pub data Row { probability: F64, features: List<F64> }
 
 pub fn row(probability: F64, take features: List<F64>) -> Row { Row { probability, features } }
@@ -34,6 +37,14 @@ pub fn awkward_rows(edit rng: random.Rng, count: Size, feature_count: Size) -> L
 
     row(probability, features)
   })
+}
+
+pub fn any_rows(edit rng: random.Rng, count: Size, feature_count: Size) -> List<Row> {
+  if rng.chance(0.5) {
+    tied_rows(edit rng, count, feature_count)
+  } else {
+    awkward_rows(edit rng, count, feature_count)
+  }
 }
 
 // Steers a random process down each of its paths in turn, so that a test can add up exact

@@ -1,20 +1,12 @@
 import math
 import random
-import ./fixtures { Paths, Row, awkward_rows, population_of, row, tied_rows }
+import ./fixtures { Paths, Row, any_rows, population_of, row }
 
 type FewRecords = Int where 0 <= it <= 8
 type FeatureCount = Int where 0 <= it <= 5
 
 fn fly_in_order(rows: [Row], happens: fn(F64) -> Bool) -> Walk {
   Walk.fly(population_of(rows), List.filled_by(rows.size, i => Size(i)), happens)
-}
-
-fn any_rows(edit rng: random.Rng, count: Size, feature_count: Size) -> List<Row> {
-  if rng.chance(0.5) {
-    tied_rows(edit rng, count, feature_count)
-  } else {
-    awkward_rows(edit rng, count, feature_count)
-  }
 }
 
 fn Walk.weights(self, rows: [Row]) -> List<F64> {

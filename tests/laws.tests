@@ -2,7 +2,7 @@
 import cube { Sample }
 import math
 import random
-import ../src/fixtures { Row, awkward_rows, row, tied_rows }
+import ../src/fixtures { Row, almost_one, awkward_rows, row, tied_rows }
 
 type FeatureCount = Int where 0 <= it <= 6
 
@@ -52,9 +52,7 @@ test "the totals don't depend on the random numbers being any good" (
 ) {
   var rng = random.new(seed)
   rows = tied_rows(edit rng, 40, feature_count)
-  for number in [0.0, 0.5, 1.0 - F64.epsilon() / 2.0] {
-    expect_balanced(rows, draw_rows(rows, () => number))
-  }
+  for number in [0.0, 0.5, almost_one] { expect_balanced(rows, draw_rows(rows, () => number)) }
 }
 
 test "there may be more features than records" (seed: u32) {

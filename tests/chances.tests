@@ -1,0 +1,106 @@
+// Works out the exact chance of each sample through the public interface, by finding which of the
+// caller's random numbers lead to it. So these tests cover the code that turns numbers into
+// decisions, which the walk's own tests go around.
+//
+// They take it that a draw of n uncertain records uses n - 1 numbers to put them in order, and that
+// each later number makes a choice between two ways, with the lower numbers going one way.
+import cube { BadRandomNumber }
+import random
+import ../src/fixtures { Row, almost_one, any_rows, row }
+
+type FewRecords = Int where 1 <= it <= 6
+type FeatureCount = Int where 0 <= it <= 4
+
+// A uniform F64 is one of this many evenly spaced numbers.
+const number_count = 1 << 53
+
+// One way that a draw can go, and some random numbers that take it there.
+data Outcome { numbers: List<F64>, chosen: List<Size>, chance: F64 }
+
+// Returns none if the draw needs more numbers than these.
+fn chosen_by(rows: [Row], numbers: [F64]) -> List<Size>? {
+  var used = 0
+  sample = cube.draw(
+    rows,
+    each_row => each_row.probability,
+    each_row => each_row.features,
+    () => {
+      used += 1
+      numbers.get(used - 1) else F64.nan()
+    },
+  ) catch BadRandomNumber(_) {
+    return none
+  }
+
+  sample.chosen
+}
+
+// Whether the outcome stays the same when one of its numbers is replaced.
+fn Outcome.survives(self, rows: [Row], at: Size, number: F64) -> Bool {
+  var numbers = @numbers
+  numbers[at] = number
+  chosen_by(rows, numbers) == @chosen
+}
+
+// Returns the share of all random numbers that pass a test, which passes 0 and fails the largest.
+fn share_passing(passes: fn(F64) -> Bool) -> F64 {
+  var low = 0, high = number_count - 1
+  while high - low > 1 {
+    middle = (low + high) / 2
+    if passes(F64(middle) / F64(number_count)) { low = middle } else { high = middle }
+  }
+
+  F64(high) / F64(number_count)
+}
+
+// Returns every way that a draw can go on from these numbers, which have to include the order's.
+fn outcomes_after(rows: [Row], numbers: [F64]) -> List<Outcome> {
+  if chosen_by(rows, numbers) is some(chosen) { return [Outcome { numbers, chosen, chance: 1.0 }] }
+
+  // If the next number changes no outcome, its choice is too lopsided to ever go the other way.
+  next = numbers.size
+  low = outcomes_after(rows, numbers + [0.0])
+  sensitive =
+    low.first_where(outcome => not outcome.survives(rows, next, almost_one)) else return low
+
+  share = share_passing(number => sensitive.survives(rows, next, number))
+  scaled(low, share) + scaled(outcomes_after(rows, numbers + [almost_one]), 1.0 - share)
+}
+
+fn scaled(outcomes: [Outcome], share: F64) -> List<Outcome> {
+  outcomes.map(outcome => Outcome { ..outcome, chance: outcome.chance * share })
+}
+
+// Any order has to give the right probabilities, so this tries a random one.
+fn expect_stated_probabilities(edit rng: random.Rng, rows: [Row]) {
+  uncertain = rows.count(each_row => each_row.probability < 1.0)
+  outcomes = outcomes_after(rows, List.filled_by(uncertain - 1, _ => rng.float()))
+  for record, each_row in rows {
+    chance = outcomes.filter(outcome => outcome.chosen.has(record)).sum(outcome => outcome.chance)
+
+    // There's at most one choice per record, and each is only as fine as the numbers' spacing.
+    spacing_error = F64(uncertain) / F64(number_count)
+    expect chance.is_near(each_row.probability, 1e-10 * each_row.probability + spacing_error)
+  }
+}
+
+test "the share of random numbers that choose a record is its probability" (
+  seed: u32,
+  count: FewRecords,
+  feature_count: FeatureCount,
+) {
+  var rng = random.new(seed)
+  rows = [row(1.0, List.filled(feature_count, 3.0))] + any_rows(edit rng, count, feature_count)
+  expect_stated_probabilities(edit rng, rows)
+}
+
+test "a rare record gets its chance, and so does a nearly certain one" {
+  var rng = random.new(2027)
+  rare = 10.0.powi(-each(1..=15))
+
+  // The flight decides a record whose feature is 0, and the landing decides one that's alone.
+  feature = each(0.0, 1.0)
+  expect_stated_probabilities(edit rng, [row(rare, [feature])])
+  expect_stated_probabilities(edit rng, [row(1.0 - rare, [feature])])
+  expect_stated_probabilities(edit rng, [row(rare, [feature]), row(0.5, [1.0]), row(0.3, [2.0])])
+}
