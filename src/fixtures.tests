@@ -47,6 +47,15 @@ pub fn any_rows(edit rng: random.Rng, count: Size, feature_count: Size) -> List<
   }
 }
 
+// A shuffle picks one of 2 equal ranges of random numbers, then one of 3, and so on up to `count`.
+// Returns numbers for each way to do that, with every number `offset` of the way through its range.
+pub fn shuffle_numbers(count: Size, offset: F64) -> List<List<F64>> {
+  if count <= 1 { return [[]] }
+  shuffle_numbers(count - 1, offset).flat_map(earlier => {
+    List.filled_by(count, range => earlier + [(F64(range) + offset) / F64(count)])
+  })
+}
+
 // Steers a random process down each of its paths in turn, so that a test can add up exact
 // probabilities where it would otherwise have to count samples.
 pub type Paths { choices: List<Bool> = [], depth: Size = 0, pub readonly probability: F64 = 1.0 }

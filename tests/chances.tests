@@ -6,7 +6,7 @@
 // each later number makes a choice between two ways, with the lower numbers going one way.
 import cube { BadRandomNumber }
 import random
-import ../src/fixtures { Row, almost_one, any_rows, row }
+import ../src/fixtures { Row, almost_one, any_rows, row, shuffle_numbers }
 
 type FewRecords = Int where 1 <= it <= 6
 type FeatureCount = Int where 0 <= it <= 4
@@ -103,4 +103,32 @@ test "a rare record gets its chance, and so does a nearly certain one" {
   expect_stated_probabilities(edit rng, [row(rare, [feature])])
   expect_stated_probabilities(edit rng, [row(1.0 - rare, [feature])])
   expect_stated_probabilities(edit rng, [row(rare, [feature]), row(0.5, [1.0]), row(0.3, [2.0])])
+}
+
+// Returns the chance of each sample of uncertain rows over every order that they can be visited in,
+// when they're passed to the draw in the order that `listing` gives.
+fn design(rows: [Row], listing: [Size]) -> Map<List<Size>, F64> {
+  listed = listing.map(record => rows[record])
+  orders = shuffle_numbers(rows.size, 0.5)
+  var chances = Map<List<Size>, F64>()
+  for numbers in orders {
+    for outcome in outcomes_after(listed, numbers) {
+      sample = outcome.chosen.map(position => listing[position]).sorted()
+      chances.get_or_insert(sample, 0.0) += outcome.chance / F64(orders.size)
+    }
+  }
+
+  chances
+}
+
+test "each sample is as likely however the records are listed" {
+  rows = [row(0.2, [0.2, 5.0]), row(0.5, [0.5, -1.0]), row(0.6, [0.6, 2.0]), row(0.9, [0.9, 7.0])]
+
+  // Swapping two records and rotating them all can make any other listing between them.
+  relisted = design(rows, each([1, 0, 2, 3], [1, 2, 3, 0]))
+  original = design(rows, [0, 1, 2, 3])
+  expect relisted.size == original.size
+  for sample, chance in original {
+    expect (relisted.get(sample) else 0.0).is_near(chance, 1e-12)
+  }
 }
