@@ -72,8 +72,12 @@ pub fn draw<T>(
     }
   }
 
-  // At most one record per feature is rounded.
+  // At most one record per feature is rounded. Those are real, different and uncertain.
   claim if succeeds { result.rounded.size <= result.balances.size }
+  claim if succeeds { are_ascending_positions(result.rounded, records.size) }
+  claim if succeeds {
+    every i in result.rounded { probability_of(records[i]) < 1.0 }
+  }
 
   draw_from(Population.of(records, probability_of, features_of), uniform)
 }
@@ -88,6 +92,11 @@ fn draw_from(frame: Population, uniform: fn() -> F64) -> Sample fails BadRandomN
     every i in 0..frame.size() {
       if frame.is_certain(i) { result.chosen.has(i) }
     }
+  }
+
+  claim if succeeds { are_ascending_positions(result.rounded, frame.size()) }
+  claim if succeeds {
+    every i in result.rounded { not frame.is_certain(i) }
   }
 
   // Any order gives the right probabilities. But in a fixed one, some neighbours could never be

@@ -24,7 +24,17 @@ pub type Walk { pub readonly is_chosen: List<Bool>, walkers: List<Walker>, basis
     walker.record < @is_chosen.size and walker.features.size >= @basis.dimension
   }
 
+  claim @walkers.all_distinct(walker => walker.record)
   claim every method { @is_chosen.size == old @is_chosen.size }
+
+  // A record that has been decided never walks again.
+  claim every method {
+    every walker in @walkers { (old self).is_walking(walker.record) }
+  }
+
+spec fn Walk.is_walking(self, record: Int) -> Bool {
+  any walker in @walkers { walker.record == record }
+}
 
 // Whether the walk has gone as far as it can without giving up a feature.
 pub spec fn Walk.is_at_rest(self) -> Bool { @walkers.size == @basis.size() }
@@ -37,6 +47,7 @@ pub spec fn Walk.undecided_count(self) -> Int { @walkers.size }
 pub fn Walk.fly<E>(population: Population, order: [Size], happens: fn(F64) -> Bool fails E) -> Walk
     fails E {
   proved require every record in order { record < population.size() }
+  proved require order.all_distinct(record => record)
 
   claim terminates
   claim if succeeds {
@@ -44,6 +55,9 @@ pub fn Walk.fly<E>(population: Population, order: [Size], happens: fn(F64) -> Bo
   }
 
   claim if succeeds { result.undecided_count() <= population.feature_count }
+  claim if succeeds {
+    every record in result.undecided() { order.has(record) }
+  }
 
   var walk = Walk {
     is_chosen: List.filled(population.size(), false),
@@ -53,6 +67,8 @@ pub fn Walk.fly<E>(population: Population, order: [Size], happens: fn(F64) -> Bo
 
   units = feature_units(population)
   for at, record in order {
+    invariant every walker in walk.walkers { order[..at].has(walker.record) }
+
     if order.get(at + look_ahead) is some(upcoming) { population.prefetch(upcoming) }
 
     var features = copy population.features(record)

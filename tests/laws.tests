@@ -14,6 +14,8 @@ fn draw_rows(rows: [Row], uniform: fn() -> F64) -> Sample {
 fn expect_balanced(rows: [Row], sample: Sample) {
   feature_count = rows[0].features.size
   expect sample.balances.size == feature_count and sample.rounded.size <= feature_count
+  expect sample.rounded == Set.of(sample.rounded).keys().sorted()
+  expect sample.rounded.all(record => rows[record].probability < 1.0)
   for feature, balance in sample.balances {
     values = rows.map(each_row => each_row.features[feature])
     weighted = rows.map(each_row => each_row.features[feature] / each_row.probability)
