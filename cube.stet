@@ -64,6 +64,15 @@ pub fn draw<T>(
 
   claim if fails Invalid.not_finite(i, feature) { not features_of(records[i])[feature].is_finite() }
 
+  // That's the first record with such a fault.
+  claim if fails Invalid.probability(i) | Invalid.feature_count(i) | Invalid.not_finite(i, _) {
+    every record in records[..i] {
+      0.0 < probability_of(record) <= 1.0
+        and features_of(record).size == features_of(records[0]).size
+        and features_of(record).all(value => value.is_finite())
+    }
+  }
+
   // A sample has only real records, none of them twice, and all of those that are certain.
   claim if succeeds { are_ascending_positions(result.chosen, records.size) }
   claim if succeeds {

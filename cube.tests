@@ -113,3 +113,30 @@ test "the last record of a long list can be moved to any position" {
   numbers = List.filled(998, almost_one) + [(F64(position) + 0.5) / 1000.0]
   expect shuffled_by(numbers)[position] == 999
 }
+
+type Fault = sound | probability | feature_count | not_finite | too_large
+
+test "if several records are bad, the refusal is about the first of them" {
+  faults = List.filled_by(4, _ => each(Fault.all))
+  rows = [row(0.5, [1.0, 1.0])] + faults.map(fault => match fault {
+    :sound => row(0.5, [1.0, 1.0])
+    :probability => row(1.5, [1.0, 1.0])
+    :feature_count => row(0.5, [1.0])
+    :not_finite => row(1.0, [1.0, F64.nan()])
+    :too_large => row(0.5, [1.0, 6e307])
+  })
+
+  first = faults.find_where(fault => fault != :sound) else 0
+  match faults[first] {
+    :sound => expect draw_rows(rows, () => 0.5) succeeds
+    :probability => expect refusal_of(rows) == :probability(first + 1)
+    :feature_count => expect refusal_of(rows) == :feature_count(first + 1)
+    :not_finite => expect refusal_of(rows) == :not_finite(first + 1, 1)
+    :too_large => expect refusal_of(rows) == :too_large(1)
+  }
+}
+
+fn refusal_of(rows: [Row]) -> Invalid? {
+  _ = draw_rows(rows, () => panic("a refusal uses no random numbers")) catch Invalid(e) { return e }
+  none
+}
