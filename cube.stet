@@ -73,6 +73,19 @@ pub fn draw<T>(
     }
   }
 
+  // A feature is too large just when its magnitudes ÷ probabilities add up to over 1e308.
+  claim if succeeds {
+    every feature in 0..result.balances.size {
+      population.weighted_total(records, probability_of, features_of, feature) <= 1e308
+    }
+  }
+
+  claim if fails Invalid.too_large(feature) {
+    any last in 0..records.size {
+      population.weighted_total(records[..=last], probability_of, features_of, feature) > 1e308
+    }
+  }
+
   // A sample has only real records, none of them twice, and all of those that are certain.
   claim if succeeds { are_ascending_positions(result.chosen, records.size) }
   claim if succeeds {

@@ -140,3 +140,12 @@ fn refusal_of(rows: [Row]) -> Invalid? {
   _ = draw_rows(rows, () => panic("a refusal uses no random numbers")) catch Invalid(e) { return e }
   none
 }
+
+test "a feature at the limit of 1e308 gives finite totals, and one just over it is refused" {
+  (number, sign) = (each(0.0, almost_one), each(1.0, -1.0))
+  rows = [row(0.5, [1e308 / 4.0]), row(0.5, [sign * (1e308 / 4.0)])]
+  outcome = draw_rows(rows, () => number).balances[0]
+  expect outcome.total == (1.0 + sign) * (1e308 / 4.0)
+  expect outcome.estimate.is_finite() and outcome.imbalance == outcome.estimate - outcome.total
+  expect refusal_of(rows + [row(1.0, [1e293])]) == :too_large(0)
+}

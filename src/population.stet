@@ -29,6 +29,18 @@ pub type Population {
 }
   claim @values.size == @probabilities.size * @feature_count
 
+// The sum of a feature's magnitudes, each divided by its record's probability.
+pub spec fn weighted_total<T: Exact>(
+  records: [T],
+  probability_of: fn(T) -> F64,
+  features_of: fn(T) -> List<F64>,
+  feature: Int,
+) -> F64 {
+  last = records.last() else return 0.0
+  weighted_total(records[..records.size - 1], probability_of, features_of, feature)
+    + (features_of(last).get(feature) else 0.0).abs() / probability_of(last)
+}
+
 // Calls each function once for each record, in order.
 pub fn Population.of<T>(
   records: [T],
@@ -46,8 +58,25 @@ pub fn Population.of<T>(
 
   claim if succeeds and records.is_empty() { result.feature_count == 0 }
 
+  claim if succeeds {
+    every feature in 0..result.feature_count {
+      weighted_total(records, probability_of, features_of, feature) <= 1e308
+    }
+  }
+
+  claim if fails Invalid.too_large(feature) {
+    any last in 0..records.size {
+      weighted_total(records[..=last], probability_of, features_of, feature) > 1e308
+    }
+  }
+
   var probabilities = List<F64>(), values = List<F64>(), weighted_totals = List<F64>()
   for index, record in records {
+    invariant every i, total in weighted_totals {
+      identical(total, weighted_total(records[..index], probability_of, features_of, i))
+        and 0.0 <= total <= largest_total
+    }
+
     probability = probability_of(record)
     if not (0.0 < probability <= 1.0) { fail :probability(index) }
 
@@ -58,6 +87,12 @@ pub fn Population.of<T>(
     // Overflow is judged on all the records. Refusing only the samples that overflow would bias
     // the ones that are left.
     for feature, value in features {
+      invariant every i, total in weighted_totals {
+        added = records[..if i < feature { index + 1 } else { index }]
+        identical(total, weighted_total(added, probability_of, features_of, i))
+          and 0.0 <= total <= largest_total
+      }
+
       if not value.is_finite() { fail :not_finite(index, feature) }
       weighted_totals[feature] += value.abs() / probability
       if weighted_totals[feature] > largest_total { fail :too_large(feature) }
