@@ -86,6 +86,12 @@ pub fn draw<T>(
     }
   }
 
+  // A good random number is never blamed.
+  claim if fails BadRandomNumber { value } { not (0.0 <= value < 1.0) }
+
+  // A refused population uses no random numbers.
+  claim if fails Invalid(_) { next_number never called }
+
   // A sample has only real records, none of them twice, and all of those that are certain.
   claim if succeeds { are_ascending_positions(result.chosen, records.size) }
   claim if succeeds {
@@ -158,7 +164,7 @@ fn positions_where(count: Size, matches: fn(Size) -> Bool) -> List<Size> {
 fn shuffle(edit order: [Size], uniform: fn() -> F64) fails BadRandomNumber {
   claim is_permutation(order, old order)
 
-  for i in 1..order.size { order.swap(i, scaled_below(i + 1, checked(uniform()))) }
+  for i in 1..order.size { order.swap(i, scaled_below(i + 1, next_number(uniform))) }
 }
 
 // Turns a number that's at least 0 and below 1 into a position below `count`.
@@ -171,10 +177,20 @@ fn scaled_below(count: Size, number: F64) -> Size {
 // This tests the top of the range and not the bottom, which includes 0. Otherwise a chance that's
 // finer than the random numbers would come up far too often, and bring a huge weight with it.
 fn happens(chance: F64, uniform: fn() -> F64) -> Bool fails BadRandomNumber {
-  1.0 - checked(uniform()) <= chance
+  // The numbers that say yes make up a share of the range that's within 1e-15 of the chance.
+  claim if succeeds and 0.0 <= chance <= 1.0 {
+    last next_number returned number
+      and if result { number >= 1.0 - chance - 1e-15 } else { number <= 1.0 - chance + 1e-15 }
+  }
+
+  1.0 - next_number(uniform) <= chance
 }
 
-fn checked(value: F64) -> F64 fails BadRandomNumber {
+// Every call of `uniform` has to go through here, or the claims about random numbers won't see it.
+fn next_number(uniform: fn() -> F64) -> F64 fails BadRandomNumber {
+  claim if succeeds { 0.0 <= result < 1.0 }
+
+  value = uniform()
   if not (0.0 <= value < 1.0) { fail BadRandomNumber { value } }
   value
 }

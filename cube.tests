@@ -1,8 +1,21 @@
 import random
-import ./src/fixtures { Row, almost_one, row, shuffle_numbers }
+import ./src/fixtures { Row, almost_one, any_rows, row, shuffle_numbers }
 
 fn draw_rows(rows: [Row], uniform: fn() -> F64) -> Sample {
   draw(rows, each_row => each_row.probability, each_row => each_row.features, uniform)
+}
+
+// A sample, and how many random numbers it took.
+data Replay { sample: Sample, used: Int }
+
+fn replay(rows: [Row], numbers: [F64]) -> Replay {
+  var used = 0
+  sample = draw_rows(rows, () => {
+    used += 1
+    numbers[used - 1]
+  })
+
+  Replay { sample, used }
 }
 
 test "an empty population gives an empty sample" {
@@ -58,6 +71,21 @@ test "a bad random number is refused in the shuffle, the flight and the landing"
     calls += 1
     if calls == bad_call { bad } else { 0.5 }
   }) fails BadRandomNumber { .. }
+}
+
+test "a bad random number is refused at once, wherever it comes in a long draw" (seed: u32) {
+  var rng = random.new(seed)
+  rows = any_rows(edit rng, 20, 3)
+  numbers = List.filled_by(40, _ => rng.float())
+  for bad_call in 1..=replay(rows, numbers).used {
+    var calls = 0
+    expect draw_rows(rows, () => {
+      calls += 1
+      if calls == bad_call { 1.0 } else { numbers[calls - 1] }
+    }) fails BadRandomNumber { .. }
+
+    expect calls == bad_call
+  }
 }
 
 expect "{BadRandomNumber { value: 1.5 }}"
