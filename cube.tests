@@ -35,6 +35,33 @@ test "certain records are chosen without any random numbers" {
   expect sample.balances == [Balance { total: 7.0, estimate: 7.0, imbalance: 0.0 }]
 }
 
+type FewRecords = Int where 0 <= it <= 30
+type FeatureCount = Int where 0 <= it <= 4
+
+test "certain records among uncertain ones use no random numbers, and change no other's fate" (
+  seed: u32,
+  count: FewRecords,
+  feature_count: FeatureCount,
+) {
+  var rng = random.new(seed)
+  uncertain = any_rows(edit rng, count, feature_count)
+  var mixed = copy uncertain
+  for other in any_rows(edit rng, rng.between(1, 5), feature_count) {
+    mixed.insert(rng.between(0, mixed.size), row(1.0, other.features))
+  }
+
+  // A draw that asked for more than two numbers per uncertain record would run out.
+  numbers = List.filled_by(2 * count, _ => rng.float())
+  (without, among) = (replay(uncertain, numbers), replay(mixed, numbers))
+  expect among.used == without.used
+
+  positions = List.filled_by(mixed.size, i => Size(i))
+  moved_to = positions.filter(i => mixed[i].probability < 1.0)
+  certain = positions.filter(i => mixed[i].probability == 1.0)
+  expect among.sample.chosen == (without.sample.chosen.map(i => moved_to[i]) + certain).sorted()
+  expect among.sample.rounded == without.sample.rounded.map(i => moved_to[i])
+}
+
 test "an outlier's large imbalance is reported" (seed: u32) {
   var rng = random.new(seed)
   rows = List.filled_by(21, i => row(0.5, [if i == 7 { 1e9 } else { 1.0 }]))
