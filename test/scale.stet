@@ -18,9 +18,11 @@ type Shape =
   | repeated  // Features that repeat or nearly repeat each other, or are always zero.
   | outliers
 
+data Record { probability: F64, features: List<F64> }
+
 const even_probability = 0.1
 
-fn made_up_record(shape: Shape, feature_count: Size, edit rng: random.Rng) -> List<F64> {
+fn made_up_record(shape: Shape, feature_count: Size, edit rng: random.Rng) -> Record {
   small = 0.9 * 10.0.pow(-12.0 * rng.float())
   probability = match shape {
     :uneven => if rng.chance(0.5) { small } else { 1.0 - small }
@@ -31,7 +33,7 @@ fn made_up_record(shape: Shape, feature_count: Size, edit rng: random.Rng) -> Li
   var group = 1
   while rng.chance(0.2) { group += 1 }
   common = rng.float()
-  List.filled_by(feature_count, i => {
+  features = List.filled_by(feature_count, i => {
     if i == 0 { return probability }
     match shape {
       :dense | :uneven | :half_certain => rng.float()
@@ -40,20 +42,22 @@ fn made_up_record(shape: Shape, feature_count: Size, edit rng: random.Rng) -> Li
       :outliers => rng.normal() * if rng.chance(1e-4) { 10.0.powi(rng.between(3, 15)) } else { 1.0 }
     }
   })
+
+  Record { probability, features }
 }
 
 // The first feature answers for one rounded record, the second for two, and so on.
-fn check_balance(records: [List<F64>], sample: Sample) {
+fn check_balance(records: [Record], sample: Sample) {
   for feature, balance in sample.balances {
-    weighted = sample.rounded.map(i => records[i][feature].abs() / records[i][0])
+    weighted = sample.rounded.map(i => records[i].features[feature].abs() / records[i].probability)
     rounding = weighted.sorted_by(size => -size).first_items(feature + 1).sum()
-    float_error = 1e-10 * records.sum(record => record[feature].abs())
+    float_error = 1e-10 * records.sum(record => record.features[feature].abs())
     if not (balance.imbalance.abs() <= rounding + float_error) {
       fail Disappointment { reason: "feature {feature} is off by {balance.imbalance}" }
     }
   }
 
-  if not ((F64(sample.chosen.size) - records.sum(record => record[0])).abs() < 1.0) {
+  if not ((F64(sample.chosen.size) - records.sum(record => record.probability)).abs() < 1.0) {
     fail Disappointment { reason: "{sample.chosen.size} records were chosen" }
   }
 }
@@ -78,11 +82,12 @@ fn best_time(shape: Shape, count: Size, feature_count: Size) -> Duration {
   min(timed_draw(shape, records, edit rng), timed_draw(shape, records, edit rng))
 }
 
-fn timed_draw(shape: Shape, records: [List<F64>], edit rng: random.Rng) -> Duration {
+fn timed_draw(shape: Shape, records: [Record], edit rng: random.Rng) -> Duration {
   start = Clock.monotonic()
-  sample = cube.draw(records, record => record[0], record => record, () => rng.float())
+  sample =
+    cube.draw(records, record => record.probability, record => record.features, () => rng.float())
   elapsed = Clock.monotonic() - start
-  Console.print("{shape.name}: {records.size} × {records[0].size} took {elapsed}")
+  Console.print("{shape.name}: {records.size} × {sample.balances.size} took {elapsed}")
 
   check_balance(records, sample)
   if shape == :dense { check_dense(records.size, sample) }
