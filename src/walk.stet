@@ -4,7 +4,8 @@
 // The walk moves weights, where a record's weight is its current probability divided by its stated
 // one. A weight starts at 1, and ends at 0 or at the inverse of the stated probability. In those
 // terms a total is the sum of weight × feature, so a tiny probability never enters the algebra.
-import ./basis { Basis }
+import cost
+import ./basis { Basis, change_steps }
 import ./population { Population }
 
 // A weight that's within this share of a limit has reached it, and differs only by rounding.
@@ -19,7 +20,7 @@ type Walker { record: Size, features: List<F64>, weight: F64, full_weight: F64 }
 // The basis holds the features of the first few walkers, in the same order. Its dimension is the
 // number of features that are being kept.
 pub type Walk { pub readonly is_chosen: List<Bool>, walkers: List<Walker>, basis: Basis }
-  claim @basis.size() <= @walkers.size
+  claim @basis.size() <= @walkers.size <= @basis.dimension + 1
   claim every walker in @walkers {
     walker.record < @is_chosen.size and walker.features.size >= @basis.dimension
   }
@@ -39,7 +40,13 @@ spec fn Walk.is_walking(self, record: Int) -> Bool {
 // Whether the walk has gone as far as it can without giving up a feature.
 pub spec fn Walk.is_at_rest(self) -> Bool { @walkers.size == @basis.size() }
 
+pub spec fn Walk.kept_features(self) -> Int { @basis.dimension }
+
 pub spec fn Walk.undecided_count(self) -> Int { @walkers.size }
+
+// The most changes to the basis that the walkers can still cause with these features. Each walker
+// joins it at most once, and leaves it at most once.
+spec fn Walk.backlog(self) -> Int { 2 * @walkers.size - @basis.size() }
 
 // Decides all but at most one record per feature, without changing any total. It takes in the
 // records that `order` lists, and leaves the others unchosen. `happens(chance)` has to return true
@@ -51,9 +58,15 @@ pub fn Walk.fly<E>(population: Population, order: [Size], happens: fn(F64) -> Bo
 
   claim terminates
   claim if succeeds {
+    cost.steps()
+      <= 12 * change_steps(population.feature_count) * (population.size() + order.size + 1)
+  }
+
+  claim if succeeds {
     result.is_at_rest() and result.is_chosen.size == population.size()
   }
 
+  claim if succeeds { result.kept_features() == population.feature_count }
   claim if succeeds { result.undecided_count() <= population.feature_count }
   claim if succeeds {
     every record in result.undecided() { order.has(record) }
@@ -67,6 +80,8 @@ pub fn Walk.fly<E>(population: Population, order: [Size], happens: fn(F64) -> Bo
 
   units = feature_units(population)
   for at, record in order {
+    invariant cost.steps() + 5 * change_steps(population.feature_count) * walk.backlog()
+      <= change_steps(population.feature_count) * (population.size() + 1 + 12 * at)
     invariant every walker in walk.walkers { order[..at].has(walker.record) }
 
     if order.get(at + look_ahead) is some(upcoming) { population.prefetch(upcoming) }
@@ -85,6 +100,8 @@ pub fn Walk.fly<E>(population: Population, order: [Size], happens: fn(F64) -> Bo
 // can't drown one that's measured in millionths. Records that are certain take no part in the walk,
 // so they don't count, and they're often the largest.
 fn feature_units(population: Population) -> List<F64> {
+  claim cost.steps() <= 4 * (population.size() + 1) * (population.feature_count + 1)
+
   var totals = List.filled(population.feature_count, 0.0)
   for record in 0..population.size() {
     if population.is_certain(record) { continue }
@@ -99,10 +116,18 @@ pub fn Walk.land<E>(edit self, happens: fn(F64) -> Bool fails E) fails E {
   proved require @is_at_rest()
 
   claim terminates
+  claim if succeeds {
+    cost.steps()
+      <= 12 * change_steps(old @basis.dimension) * old @basis.dimension * old @basis.dimension
+  }
+
   claim if succeeds { @undecided_count() == 0 }
 
   while not @walkers.is_empty() {
     decreases @basis.dimension
+    invariant cost.steps()
+      <= 12 * change_steps(old @basis.dimension) * old @basis.dimension
+        * (old @basis.dimension - @basis.dimension)
 
     @relax_last_feature(happens)
   }
@@ -110,6 +135,11 @@ pub fn Walk.land<E>(edit self, happens: fn(F64) -> Bool fails E) fails E {
 
 fn Walk.relax_last_feature<E>(edit self, happens: fn(F64) -> Bool fails E) fails E {
   require @basis.dimension > 0
+  proved require @is_at_rest()
+
+  claim if succeeds {
+    cost.steps() <= 11 * change_steps(old @basis.dimension) * old @basis.dimension
+  }
 
   claim @basis.dimension == old @basis.dimension - 1
   claim if succeeds { @is_at_rest() }
@@ -122,11 +152,17 @@ pub fn Walk.undecided(self) -> List<Size> { @walkers.map(walker => walker.record
 
 // Takes steps until the walkers are independent, when any further move would change a total.
 fn Walk.advance<E>(edit self, happens: fn(F64) -> Bool fails E) fails E {
+  claim if succeeds {
+    cost.steps() <= 5 * change_steps(@basis.dimension) * ((old self).backlog() - @backlog())
+  }
+
   claim @basis.dimension == old @basis.dimension
   claim if succeeds { @is_at_rest() }
 
   while @basis.size() < @walkers.size {
     decreases (@walkers.size, @walkers.size - @basis.size())
+    invariant cost.steps()
+      <= 5 * change_steps(@basis.dimension) * ((old self).backlog() - @backlog())
 
     match @basis.add(@walkers[@basis.size()].features[..@basis.dimension]) {
       :added => {}
@@ -176,9 +212,17 @@ fn fair_choice<E>(a: Move, b: Move, happens: fn(F64) -> Bool fails E) -> Move fa
 fn Walk.step(edit self, direction: [F64], move: Move) {
   require move.stopper < direction.size <= @walkers.size
 
+  claim cost.steps() <= 3 * change_steps(@basis.dimension) * ((old self).backlog() - @backlog())
+  claim @backlog() < (old self).backlog()
   claim @walkers.size < old @walkers.size and @basis.dimension == old @basis.dimension
 
   for i, rate in reverse direction {
+    invariant @backlog() <= (old self).backlog() - Int(i <= move.stopper)
+    invariant cost.steps()
+      <= direction.size
+        - i
+        + 2 * change_steps(@basis.dimension) * ((old self).backlog() - @backlog())
+
     edit walker = @walkers[i]
     near_zero = limit_tolerance * max(walker.weight, 1.0)
     walker.weight += move.distance * rate
@@ -191,6 +235,8 @@ fn Walk.step(edit self, direction: [F64], move: Move) {
 fn Walk.decide(edit self, position: Size, is_chosen: Bool) {
   require position < @walkers.size
 
+  claim cost.steps() <= 2 * change_steps(@basis.dimension)
+  claim @backlog() < (old self).backlog()
   claim @walkers.size == old @walkers.size - 1 and @basis.dimension == old @basis.dimension
 
   walker = @walkers.remove(position)
