@@ -39,6 +39,17 @@ pub fn awkward_rows(edit rng: random.Rng, count: Size, feature_count: Size) -> L
   })
 }
 
+// Returns rows whose probabilities, and whose values within one feature, span so many powers of ten
+// that their squares underflow.
+pub fn vanishing_rows(edit rng: random.Rng, count: Size, feature_count: Size) -> List<Row> {
+  List.filled_by(count, _ => {
+    probability = 0.9 * 10.0.pow(-[1.0, 16.0, 250.0][rng.below(3)] * rng.float())
+    row(probability, List.filled_by(feature_count, _ => {
+      [0.0, probability, rng.normal(), rng.normal() * 10.0.powi(-rng.below(300))][rng.below(4)]
+    }))
+  })
+}
+
 pub fn any_rows(edit rng: random.Rng, count: Size, feature_count: Size) -> List<Row> {
   if rng.chance(0.5) {
     tied_rows(edit rng, count, feature_count)

@@ -1,6 +1,6 @@
 import math
 import random
-import ./fixtures { Paths, Row, any_rows, population_of, row }
+import ./fixtures { Paths, Row, any_rows, population_of, row, vanishing_rows }
 
 type FewRecords = Int where 0 <= it <= 8
 type FeatureCount = Int where 0 <= it <= 5
@@ -39,6 +39,21 @@ test "two records that reach their limits together are both decided" {
   is_long = each(true, false)
   walk = fly_in_order([row(0.3, [0.3]), row(0.7, [0.7])], _ => is_long)
   expect walk.undecided().is_empty() and walk.is_chosen == [is_long, not is_long]
+}
+
+test "a probability counts as 0 or 1 when it comes within 1e-12, and no sooner" {
+  // These add up to a whole number. In the second, a weight can grow large before it falls, and in
+  // the third it can fall in two steps.
+  var probabilities: List<F64> = each([0.5, 0.5], [1e-6, 0.5 - 1e-6, 0.5], [0.5, 0.501, 0.999])
+  (gap, left_over) = each((1e-13, 0), (-1e-13, 0), (5e-12, 1), (-5e-12, 1))
+  probabilities[probabilities.size - 1] += gap
+
+  var paths = Paths.new()
+  rows = probabilities.map(probability => row(probability, [probability]))
+  loop {
+    expect fly_in_order(rows, chance => paths.happens(chance)).undecided().size == left_over
+    if not paths.next() { break }
+  }
 }
 
 test "the flight keeps every total, and leaves at most one record per feature" (
@@ -96,13 +111,8 @@ test "the landing keeps the earlier features' totals as it gives up each later o
   }
 }
 
-test "over all paths to a landing, each record is chosen with its probability" (
-  seed: u32,
-  count: FewRecords,
-  feature_count: FeatureCount,
-) {
-  var rng = random.new(seed), paths = Paths.new(), chances = List.filled(count, 0.0)
-  rows = any_rows(edit rng, count, feature_count)
+fn expect_stated_probabilities(rows: [Row]) {
+  var paths = Paths.new(), chances = List.filled(rows.size, 0.0)
   loop {
     var walk = fly_in_order(rows, chance => paths.happens(chance))
     walk.land(chance => paths.happens(chance))
@@ -115,4 +125,22 @@ test "over all paths to a landing, each record is chosen with its probability" (
 
   // The error is relative, so this holds a probability of 1e-12 to ten digits.
   for i, chance in chances { expect (chance / rows[i].probability).is_near(1.0, 1e-10) }
+}
+
+test "over all paths to a landing, each record is chosen with its probability" (
+  seed: u32,
+  count: FewRecords,
+  feature_count: FeatureCount,
+) {
+  var rng = random.new(seed)
+  expect_stated_probabilities(any_rows(edit rng, count, feature_count))
+}
+
+test "the walk honours probabilities as small as 1e-250" (
+  seed: u32,
+  count: FewRecords,
+  feature_count: FeatureCount,
+) {
+  var rng = random.new(seed)
+  expect_stated_probabilities(vanishing_rows(edit rng, count, feature_count))
 }

@@ -2,7 +2,7 @@
 import cube { Sample }
 import math
 import random
-import ../src/fixtures { Row, almost_one, awkward_rows, row, tied_rows }
+import ../src/fixtures { Row, almost_one, any_rows, awkward_rows, row, tied_rows, vanishing_rows }
 
 type FeatureCount = Int where 0 <= it <= 6
 
@@ -85,6 +85,44 @@ test "each group gets its exact share, even if the groups repeat the first featu
 
   chosen = draw_rows(rows, () => rng.float()).chosen
   expect List.filled_by(3, group => chosen.count(record => record % 3 == group)) == [3, 6, 21]
+}
+
+test "a feature that adds up to almost nothing doesn't drown the others" (seed: u32) {
+  var rng = random.new(seed)
+  deviations = List.filled_by(50, _ => rng.normal())
+  centered = deviations + deviations.map(value => -value)
+  rows = centered.map(value => row(0.3, [0.3, value, rng.float()]))
+  expect_balanced(rows, draw_rows(rows, () => rng.float()))
+}
+
+test "a feature's units and sign have no effect on the sample" (
+  seed: u32,
+  count: u8,
+  feature_count: FeatureCount,
+) {
+  var rng = random.new(seed)
+  rows = any_rows(edit rng, count, feature_count)
+
+  // Powers of two convert without rounding, so the same random numbers have to give the same
+  // sample.
+  units = List.filled_by(feature_count, _ => (-2.0).powi(rng.between(-300, 300)))
+  converted = rows.map(each_row => {
+    row(each_row.probability, List.filled_by(feature_count, i => each_row.features[i] * units[i]))
+  })
+
+  var same_rng = copy rng
+  expect draw_rows(converted, () => same_rng.float()).chosen
+    == draw_rows(rows, () => rng.float()).chosen
+}
+
+test "totals are reproduced when numbers are too small to square" (
+  seed: u32,
+  count: u8,
+  feature_count: FeatureCount,
+) {
+  var rng = random.new(seed)
+  rows = vanishing_rows(edit rng, Int(count) + 1, feature_count)
+  expect_balanced(rows, draw_rows(rows, () => rng.float()))
 }
 
 test "over many draws, each record comes up as often as its probability says" {
