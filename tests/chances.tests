@@ -4,9 +4,9 @@
 //
 // They take it that a draw of n uncertain records uses n - 1 numbers to put them in order, and that
 // each later number makes a choice between two ways, with the lower numbers going one way.
-import cube { BadRandomNumber }
+import cube { BadRandomNumber, Sample }
 import random
-import ../src/fixtures { Row, almost_one, any_rows, row, shuffle_numbers }
+import ../src/fixtures { Row, almost_one, any_rows, row, shuffle_numbers, vanishing_rows }
 
 type FewRecords = Int where 1 <= it <= 6
 type FeatureCount = Int where 0 <= it <= 4
@@ -15,12 +15,12 @@ type FeatureCount = Int where 0 <= it <= 4
 const number_count = 1 << 53
 
 // One way that a draw can go, and some random numbers that take it there.
-data Outcome { numbers: List<F64>, chosen: List<Size>, chance: F64 }
+data Outcome { numbers: List<F64>, sample: Sample, chance: F64 }
 
 // Returns none if the draw needs more numbers than these.
-fn chosen_by(rows: [Row], numbers: [F64]) -> List<Size>? {
+fn sample_from(rows: [Row], numbers: [F64]) -> Sample? {
   var used = 0
-  sample = cube.draw(
+  cube.draw(
     rows,
     each_row => each_row.probability,
     each_row => each_row.features,
@@ -31,15 +31,13 @@ fn chosen_by(rows: [Row], numbers: [F64]) -> List<Size>? {
   ) catch BadRandomNumber(_) {
     return none
   }
-
-  sample.chosen
 }
 
 // Whether the outcome stays the same when one of its numbers is replaced.
 fn Outcome.survives(self, rows: [Row], at: Size, number: F64) -> Bool {
   var numbers = @numbers
   numbers[at] = number
-  chosen_by(rows, numbers) == @chosen
+  sample_from(rows, numbers) == @sample
 }
 
 // Returns the share of all random numbers that pass a test, which passes 0 and fails the largest.
@@ -55,7 +53,9 @@ fn share_passing(passes: fn(F64) -> Bool) -> F64 {
 
 // Returns every way that a draw can go on from these numbers, which have to include the order's.
 fn outcomes_after(rows: [Row], numbers: [F64]) -> List<Outcome> {
-  if chosen_by(rows, numbers) is some(chosen) { return [Outcome { numbers, chosen, chance: 1.0 }] }
+  if sample_from(rows, numbers) is some(sample) {
+    return [Outcome { numbers, sample, chance: 1.0 }]
+  }
 
   // If the next number changes no outcome, its choice is too lopsided to ever go the other way.
   next = numbers.size
@@ -76,7 +76,8 @@ fn expect_stated_probabilities(edit rng: random.Rng, rows: [Row]) {
   uncertain = rows.count(each_row => each_row.probability < 1.0)
   outcomes = outcomes_after(rows, List.filled_by(uncertain - 1, _ => rng.float()))
   for record, each_row in rows {
-    chance = outcomes.filter(outcome => outcome.chosen.has(record)).sum(outcome => outcome.chance)
+    chance =
+      outcomes.filter(outcome => outcome.sample.chosen.has(record)).sum(outcome => outcome.chance)
 
     // There's at most one choice per record, and each is only as fine as the numbers' spacing.
     spacing_error = F64(uncertain) / F64(number_count)
@@ -113,7 +114,7 @@ fn design(rows: [Row], listing: [Size]) -> Map<List<Size>, F64> {
   var chances = Map<List<Size>, F64>()
   for numbers in orders {
     for outcome in outcomes_after(listed, numbers) {
-      sample = outcome.chosen.map(position => listing[position]).sorted()
+      sample = outcome.sample.chosen.map(position => listing[position]).sorted()
       chances.get_or_insert(sample, 0.0) += outcome.chance / F64(orders.size)
     }
   }
@@ -131,4 +132,45 @@ test "each sample is as likely however the records are listed" {
   for sample, chance in original {
     expect (relisted.get(sample) else 0.0).is_near(chance, 1e-12)
   }
+}
+
+// The walk's rounding errors are multiplied by its weights, and a weight only gets large in an
+// unlikely draw. So an outcome's floating-point error may grow as its chance falls, but no faster.
+fn expect_balanced(rows: [Row], outcome: Outcome) {
+  for feature, balance in outcome.sample.balances {
+    weighted =
+      outcome.sample.rounded.map(i => rows[i].features[feature].abs() / rows[i].probability)
+    rounding = weighted.sorted_by(size => -size).first_items(feature + 1).sum()
+    magnitude = rows.sum(each_row => each_row.features[feature].abs())
+    expect balance.imbalance.abs() - rounding <= (1e-10 + 1e-12 / outcome.chance) * magnitude
+  }
+}
+
+test "totals are reproduced in every outcome, however unlikely" (
+  seed: u32,
+  count: FewRecords,
+  feature_count: FeatureCount,
+  is_vanishing: Bool,
+) {
+  var rng = random.new(seed)
+  rows = if is_vanishing {
+    vanishing_rows(edit rng, count, feature_count)
+  } else {
+    any_rows(edit rng, count, feature_count)
+  }
+
+  for outcome in outcomes_after(rows, List.filled_by(count - 1, _ => rng.float())) {
+    expect_balanced(rows, outcome)
+  }
+}
+
+// The first feature ends up off by 1.2e-6 if the rare records are both chosen.
+test "two rare records that cancel each other can magnify a third's rounding error" {
+  rows = [
+    row(0.9999988183096012, [-1.0, 1.0]),
+    row(6.446142199155066e-25, [0.0, 1.0]),
+    row(3.873377382158267e-20, [0.0, -1.0]),
+  ]
+
+  for outcome in outcomes_after(rows, [almost_one, almost_one]) { expect_balanced(rows, outcome) }
 }
