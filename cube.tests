@@ -106,12 +106,15 @@ test "a bad random number is refused at once, wherever it comes in a long draw" 
   numbers = List.filled_by(40, _ => rng.float())
   for bad_call in 1..=replay(rows, numbers).used {
     var calls = 0
-    expect draw_rows(rows, () => {
+    _ = draw_rows(rows, () => {
       calls += 1
-      if calls == bad_call { 1.0 } else { numbers[calls - 1] }
-    }) fails BadRandomNumber { .. }
+      if calls == bad_call { 1.5 } else { numbers[calls - 1] }
+    }) catch BadRandomNumber(refusal) {
+      expect refusal.value == 1.5 and calls == bad_call
+      continue
+    }
 
-    expect calls == bad_call
+    panic("bad number {bad_call} gave a sample")
   }
 }
 
