@@ -6,6 +6,9 @@
 - The spec doesn't promise a fixed sample size. A caller gets one by listing the probability as the
   first feature. It isn't added for them, since that could round one more record than they have
   features.
+- Rule 1 says "however small", but one random number can't express a chance under about 1e-16, so
+  such a step is never taken. Here that counts as floating-point error. Honouring it would mean
+  sometimes taking more than two numbers per record.
 
 ## Rules that must always hold
 1. Each record is chosen with the probability that I gave it, however small that is.
@@ -21,5 +24,6 @@ Rules 1 to 4 hold up to floating-point error.
 
 ## Other rules
 - Records are visited in a random order, so a list's order has no effect on which samples are likely.
-- If several records are bad, the refusal is about the first of them.
+- If several records are bad, the refusal is about the first of them. A feature that's too large
+  counts as a fault of the record that takes its sum over the limit.
 - A refused population uses none of the caller's random numbers, and nor does a certain record.

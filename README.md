@@ -45,7 +45,7 @@ sample with a simple one, and `stet run demo/main.stet` builds and runs it.
 | Field | What it holds |
 |-|-|
 | `chosen` | The positions of the chosen records, in ascending order. |
-| `rounded` | The positions of the last few records, at most one per feature, which were decided by giving up features from last to first. They may or may not be chosen. |
+| `rounded` | The positions of the last few records, at most one per feature, which were decided by giving up features from last to first. They're in ascending order, and may or may not be chosen. |
 | `balances` | For each feature, its `total`, the sample's `estimate` (the sum of value ÷ probability) and the `imbalance` (estimate − total). It's empty if there are no records. |
 
 Only the rounded records cause imbalance. Each can move a total by up to its value ÷ probability,
@@ -60,30 +60,55 @@ up to over 1e308. It fails with `cube.BadRandomNumber` for a random number that'
 ## Accuracy and speed
 A probability within 1e-12 of 1 counts as 1, and one that has fallen to 1e-12 of its stated or
 previous value counts as 0. A record's features count as a mix of other records' if they're within
-1e-13 of one, with each feature measured against its total magnitude. A step whose chance is under
-2^-53 is never taken.
+1e-13 of one, with each feature measured against its total magnitude.
+
+Each step's chance is rounded down to the spacing of your random numbers, which is 2^-53 (about
+1e-16) for `rng.float()`. So a probability of 1e-12 is honoured to about four digits, and a step
+whose chance is under 2^-53 is never taken.
+
+Floating-point error in a total is normally under 1e-10 of the feature's total magnitude. It can be
+more in a freak draw that gives very rare records huge weights: up to 1e-12 of that magnitude,
+divided by the draw's chance.
 
 For n records and p features, time grows as n·p², plus at most p⁴ for the rounding, and memory as
 n·p. On one core, a million records took 0.2 s with 3 features and 0.6 s with 10, and 10,000 records
 took 0.9 s with 300.
 
 ## What's proved
-These are proved for any probabilities, features and random numbers. They assume that your functions
-return, and that a record's numbers depend only on the record.
-- A sample has only real records, none of them twice, and every one whose probability is 1.
-- `rounded` lists at most one record per feature.
-- No sample is drawn if a probability is out of range, a feature isn't finite or the feature counts
-  differ. A record that's refused for one of those faults really has it.
+These are proved for any probabilities, features and random numbers, by the claims in cube.stet and
+proved.stet. They assume that your functions return, and that a record's numbers depend only on the
+record.
+- A sample has only real records, in ascending order, none of them twice, and every one whose
+  probability is 1.
+- `rounded` has only real records whose probability is below 1, in ascending order, none of them
+  twice, and at most one per feature. That they explain the imbalance is only tested.
+- No sample is drawn if a probability is out of range, a feature isn't finite, the feature counts
+  differ or a feature is too large. Records are only refused for one of those faults, which they
+  really have.
+- When a refusal names a record, no earlier record has a bad probability, feature count or value.
+  Whether `too_large` comes before or after another fault is only tested.
+- Refused records use no random numbers, and a `BadRandomNumber` holds one that's out of range.
+- The random numbers that make the walk take a step are a share of their range that's within 1e-15
+  of the step's chance. Working out that chance is only tested.
+- A sample from n records with p features takes at most a constant times n·p² + p⁴ steps, if your
+  functions are as cheap as reading a field. That counts loop passes and copying, and not seconds.
 - A draw always ends. It never panics, apart from one check at run time, that a random position is
   in range.
 
 ## What's only tested
-- **Each record is chosen with its probability.** On small populations, the tests follow every path
-  of the walk and add up the chances, which agree to ten digits, for probabilities down to 1e-12.
-  They also compare each whole sample's chance with a plain version's, and count real draws.
-- **Totals are reproduced apart from the rounding,** to within 1e-10 of a feature's total magnitude,
-  and features are given up in order. The tests include ties, outliers, features that nearly repeat
-  each other, and units from 1e-150 to 1e150.
+- **Each record is chosen with its probability.** On small populations, the tests find exactly which
+  random numbers lead `draw` to each sample, and add up their shares. Those agree to ten digits,
+  give or take 2^-53 per record. The walk by itself, given exact chances, agrees to ten digits for
+  probabilities down to 1e-250. The tests also compare each whole sample's chance with a plain
+  version's, and count real draws.
+- **Totals are reproduced apart from the rounding,** to within the floating-point error above, and
+  features are given up in order. The tests include ties, outliers, features that nearly repeat each
+  other or add up to nothing, units from 1e-150 to 1e150, and every outcome of small populations.
 - The reported totals, estimates and imbalances are right.
-- Overflow and bad random numbers are refused, and other good input gives a sample.
-- Time grows linearly, up to a million records.
+- Every order of visiting the records is equally likely, so listing them differently changes no
+  sample's chance. A feature's units don't matter either.
+- Certain records use no random numbers, and don't affect which others are chosen. A draw takes at
+  most two numbers for each uncertain record.
+- A bad random number is refused at once, and good ones always give a sample.
+- Time on the clock grows linearly up to a million records, with even, uneven and certain
+  probabilities, and with dense features, sparse groups, repeated features and outliers.
