@@ -29,6 +29,12 @@ test "a zero vector depends on nothing, as does any vector of no dimensions" {
   expect point.add([]) == :dependent([-1.0])
 }
 
+test "a vector counts as zero if it's too short to square accurately, but not if it's just short" {
+  var basis = Basis.new(2)
+  expect basis.add([3e-160, 4e-160]) == :dependent([-1.0])
+  expect basis.add([3e-90, 4e-90]) == :added
+}
+
 test "removing a vector makes room for its direction, and keeps the rest in order" {
   var basis = Basis.new(2)
   expect basis.add([1.0, 0.0]) == :added and basis.add([0.0, 1.0]) == :added
