@@ -76,8 +76,8 @@ took 0.9 s with 300.
 
 ## What's proved
 These are proved for any probabilities, features and random numbers, by the claims in cube.stet and
-proved.stet. They assume that your functions return, and that a record's numbers depend only on the
-record.
+src/walk.stet. They assume that your functions return, and that a record's numbers depend only on
+the record.
 - A sample has only real records, in ascending order, none of them twice, and every one whose
   probability is 1.
 - `rounded` has only real records whose probability is below 1, in ascending order, none of them
@@ -90,8 +90,9 @@ record.
 - Refused records use no random numbers, and a `BadRandomNumber` holds one that's out of range.
 - The random numbers that make the walk take a step are a share of their range that's within 1e-15
   of the step's chance. Working out that chance is only tested.
-- A sample from n records with p features takes at most a constant times n·p² + p⁴ steps, if your
-  functions are as cheap as reading a field. That counts loop passes and copying, and not seconds.
+- With n records and p features, the walk holds at most p + 1 records at a time. It looks for a
+  direction among them at most 2n times, and at most 2p² more for the rounding. The time that this
+  and the rest of a draw take is only tested.
 - A draw always ends. It never panics, apart from one check at run time, that a random position is
   in range.
 
@@ -110,5 +111,5 @@ record.
 - Certain records use no random numbers, and don't affect which others are chosen. A draw takes at
   most two numbers for each uncertain record.
 - A bad random number is refused at once, and good ones always give a sample.
-- Time on the clock grows linearly up to a million records, with even, uneven and certain
-  probabilities, and with dense features, sparse groups, repeated features and outliers.
+- Time grows linearly up to a million records, with even, uneven and certain probabilities,
+  and with dense features, sparse groups, repeated features and outliers.

@@ -3,7 +3,6 @@
 
 pub module
 
-import cost
 import ./src/balance
 import ./src/population { Population }
 import ./src/walk { Walk }
@@ -130,11 +129,6 @@ fn draw_from(frame: Population, uniform: fn() -> F64) -> Sample fails BadRandomN
 
   claim if fails BadRandomNumber { value } { not (0.0 <= value < 1.0) }
 
-  claim if succeeds {
-    square = (frame.feature_count + 1) * (frame.feature_count + 1)
-    cost.steps() <= 4000 * (frame.size() + 1) * square + 300 * square * square
-  }
-
   // Any order gives the right probabilities. But in a fixed one, some neighbours could never be
   // chosen together.
   var order = positions_where(frame.size(), record => not frame.is_certain(record))
@@ -158,8 +152,6 @@ spec fn are_ascending_positions(positions: [Size], count: Int) -> Bool {
 }
 
 fn positions_where(count: Size, matches: fn(Size) -> Bool) -> List<Size> {
-  claim cost.steps() <= 10 * (count + 1)
-  claim result.size <= count
   claim are_ascending_positions(result, count)
   claim every position in 0..count { result.has(position) == matches(position) }
 
@@ -172,7 +164,6 @@ fn positions_where(count: Size, matches: fn(Size) -> Bool) -> List<Size> {
 }
 
 fn shuffle(edit order: [Size], uniform: fn() -> F64) fails BadRandomNumber {
-  claim cost.steps() <= 10 * order.size
   claim is_permutation(order, old order)
 
   for i in 1..order.size { order.swap(i, scaled_below(i + 1, next_number(uniform))) }

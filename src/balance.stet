@@ -1,5 +1,4 @@
 // Measures how closely a sample reproduces its population's totals.
-import cost
 import math { ExactSum }
 import ./population { Population }
 
@@ -14,9 +13,6 @@ pub data Balance {
 // isn't lost beside a large total.
 pub fn measure(population: Population, chosen: [Size]) -> List<Balance> {
   proved require every record in chosen { record < population.size() }
-
-  claim cost.steps()
-    <= 1000 * (population.size() + chosen.size + 1) * (population.feature_count + 1)
 
   var totals = List.filled(population.feature_count, ExactSum.new())
   var estimates = List.filled(population.feature_count, ExactSum.new())

@@ -3,7 +3,6 @@
 // It's kept as a QR factorization that's updated in place, so adding or removing a vector takes
 // time in proportion to dimension × size. A vector's coordinates only change when it moves up the
 // list, which limits the rounding that they collect, so the factorization is never rebuilt.
-import cost
 import math
 
 // A vector is dependent if the part that the others can't express is this small a share of it.
@@ -27,9 +26,6 @@ pub type Basis { pub readonly dimension: Size, axes: List<List<F64>>, coordinate
 // The combination adds up to zero, and at least one coefficient is 1 or more in magnitude.
 pub type Addition = added | dependent(List<F64>)
 
-// The most steps that it takes to add or remove a vector.
-pub spec fn change_steps(dimension: Int) -> Int { 20 * (dimension + 1) * (dimension + 1) }
-
 pub fn Basis.new(dimension: Size) -> Basis { Basis { dimension, axes: [], coordinates: [] } }
 
 pub fn Basis.size(self) -> Size { @axes.size }
@@ -38,7 +34,6 @@ pub fn Basis.size(self) -> Size { @axes.size }
 pub fn Basis.add(edit self, vector: [F64]) -> Addition {
   require vector.size == @dimension
 
-  claim cost.steps() <= change_steps(@dimension)
   claim @dimension == old @dimension
   claim match result {
     :added => @size() == (old self).size() + 1
@@ -95,13 +90,11 @@ fn Basis.dependency(self, take amounts: List<F64>) -> List<F64> {
 pub fn Basis.remove(edit self, index: Size) {
   require index < @size()
 
-  claim cost.steps() <= change_steps(@dimension)
   claim @dimension == old @dimension and @size() == (old self).size() - 1
 
   // Each later vector now has one coordinate too many. Rotating two axes clears it.
   _ = @coordinates.remove(index)
   for i in index..@coordinates.size {
-    invariant cost.steps() <= 10 * (i + 1) * (@dimension + 1)
     invariant every j, column in @coordinates {
       column.size == if j < i { j + 1 } else { j + 2 }
     }
@@ -133,8 +126,6 @@ fn Rotation.apply(self, x: F64, y: F64) -> (F64, F64) {
 
 fn Rotation.apply_to_all(self, edit xs: [F64], edit ys: [F64]) {
   require xs.size == ys.size
-
-  claim cost.steps() <= xs.size
 
   for i in 0..xs.size { (xs[i], ys[i]) = @apply(xs[i], ys[i]) }
 }

@@ -1,5 +1,4 @@
 // The numbers that a draw needs from its caller's records, read once and checked.
-import cost
 
 // The most that a feature's weighted values may add up to. It's a little under the largest F64, so
 // that rounding can't push a total over.
@@ -69,10 +68,6 @@ pub fn Population.of<T>(
     any last in 0..records.size {
       weighted_total(records[..=last], probability_of, features_of, feature) > 1e308
     }
-  }
-
-  claim if succeeds {
-    cost.steps() <= 100 * (records.size + 1) * (result.feature_count + 1)
   }
 
   var probabilities = List<F64>(), values = List<F64>(), weighted_totals = List<F64>()

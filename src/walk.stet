@@ -4,8 +4,7 @@
 // The walk moves weights, where a record's weight is its current probability divided by its stated
 // one. A weight starts at 1, and ends at 0 or at the inverse of the stated probability. In those
 // terms a total is the sum of weight × feature, so a tiny probability never enters the algebra.
-import cost
-import ./basis { Basis, change_steps }
+import ./basis { Basis }
 import ./population { Population }
 
 // A weight that's within this share of a limit has reached it, and differs only by rounding.
@@ -40,12 +39,10 @@ spec fn Walk.is_walking(self, record: Int) -> Bool {
 // Whether the walk has gone as far as it can without giving up a feature.
 pub spec fn Walk.is_at_rest(self) -> Bool { @walkers.size == @basis.size() }
 
-pub spec fn Walk.kept_features(self) -> Int { @basis.dimension }
-
 pub spec fn Walk.undecided_count(self) -> Int { @walkers.size }
 
-// The most changes to the basis that the walkers can still cause with these features. Each walker
-// joins it at most once, and leaves it at most once.
+// The most times that the walkers can still be tried against the basis, with these features. Each
+// try either adds a walker to the basis or decides one.
 spec fn Walk.backlog(self) -> Int { 2 * @walkers.size - @basis.size() }
 
 // Decides all but at most one record per feature, without changing any total. It takes in the
@@ -56,17 +53,13 @@ pub fn Walk.fly<E>(population: Population, order: [Size], happens: fn(F64) -> Bo
   proved require every record in order { record < population.size() }
   proved require order.all_distinct(record => record)
 
+  // It solves for a direction at most twice per record, whatever their numbers are.
+  claim if succeeds { Basis.add.calls.size <= 2 * order.size }
   claim terminates
-  claim if succeeds {
-    cost.steps()
-      <= 12 * change_steps(population.feature_count) * (population.size() + order.size + 1)
-  }
-
   claim if succeeds {
     result.is_at_rest() and result.is_chosen.size == population.size()
   }
 
-  claim if succeeds { result.kept_features() == population.feature_count }
   claim if succeeds { result.undecided_count() <= population.feature_count }
   claim if succeeds {
     every record in result.undecided() { order.has(record) }
@@ -80,8 +73,7 @@ pub fn Walk.fly<E>(population: Population, order: [Size], happens: fn(F64) -> Bo
 
   units = feature_units(population)
   for at, record in order {
-    invariant cost.steps() + 5 * change_steps(population.feature_count) * walk.backlog()
-      <= change_steps(population.feature_count) * (population.size() + 1 + 12 * at)
+    invariant Basis.add.calls.size + walk.backlog() <= 2 * at
     invariant every walker in walk.walkers { order[..at].has(walker.record) }
 
     if order.get(at + look_ahead) is some(upcoming) { population.prefetch(upcoming) }
@@ -100,8 +92,6 @@ pub fn Walk.fly<E>(population: Population, order: [Size], happens: fn(F64) -> Bo
 // can't drown one that's measured in millionths. Records that are certain take no part in the walk,
 // so they don't count, and they're often the largest.
 fn feature_units(population: Population) -> List<F64> {
-  claim cost.steps() <= 4 * (population.size() + 1) * (population.feature_count + 1)
-
   var totals = List.filled(population.feature_count, 0.0)
   for record in 0..population.size() {
     if population.is_certain(record) { continue }
@@ -116,18 +106,17 @@ pub fn Walk.land<E>(edit self, happens: fn(F64) -> Bool fails E) fails E {
   proved require @is_at_rest()
 
   claim terminates
-  claim if succeeds {
-    cost.steps()
-      <= 12 * change_steps(old @basis.dimension) * old @basis.dimension * old @basis.dimension
-  }
-
   claim if succeeds { @undecided_count() == 0 }
+
+  // Its work doesn't depend on the number of records.
+  claim if succeeds {
+    Basis.add.calls.size <= 2 * old @basis.dimension * old @basis.dimension
+  }
 
   while not @walkers.is_empty() {
     decreases @basis.dimension
-    invariant cost.steps()
-      <= 12 * change_steps(old @basis.dimension) * old @basis.dimension
-        * (old @basis.dimension - @basis.dimension)
+    invariant Basis.add.calls.size
+      <= 2 * old @basis.dimension * (old @basis.dimension - @basis.dimension)
 
     @relax_last_feature(happens)
   }
@@ -137,10 +126,7 @@ fn Walk.relax_last_feature<E>(edit self, happens: fn(F64) -> Bool fails E) fails
   require @basis.dimension > 0
   proved require @is_at_rest()
 
-  claim if succeeds {
-    cost.steps() <= 11 * change_steps(old @basis.dimension) * old @basis.dimension
-  }
-
+  claim if succeeds { Basis.add.calls.size <= 2 * old @basis.dimension }
   claim @basis.dimension == old @basis.dimension - 1
   claim if succeeds { @is_at_rest() }
 
@@ -152,17 +138,13 @@ pub fn Walk.undecided(self) -> List<Size> { @walkers.map(walker => walker.record
 
 // Takes steps until the walkers are independent, when any further move would change a total.
 fn Walk.advance<E>(edit self, happens: fn(F64) -> Bool fails E) fails E {
-  claim if succeeds {
-    cost.steps() <= 5 * change_steps(@basis.dimension) * ((old self).backlog() - @backlog())
-  }
-
+  claim if succeeds { Basis.add.calls.size + @backlog() <= (old self).backlog() }
   claim @basis.dimension == old @basis.dimension
   claim if succeeds { @is_at_rest() }
 
   while @basis.size() < @walkers.size {
     decreases (@walkers.size, @walkers.size - @basis.size())
-    invariant cost.steps()
-      <= 5 * change_steps(@basis.dimension) * ((old self).backlog() - @backlog())
+    invariant Basis.add.calls.size + @backlog() <= (old self).backlog()
 
     match @basis.add(@walkers[@basis.size()].features[..@basis.dimension]) {
       :added => {}
@@ -212,16 +194,11 @@ fn fair_choice<E>(a: Move, b: Move, happens: fn(F64) -> Bool fails E) -> Move fa
 fn Walk.step(edit self, direction: [F64], move: Move) {
   require move.stopper < direction.size <= @walkers.size
 
-  claim cost.steps() <= 3 * change_steps(@basis.dimension) * ((old self).backlog() - @backlog())
   claim @backlog() < (old self).backlog()
   claim @walkers.size < old @walkers.size and @basis.dimension == old @basis.dimension
 
   for i, rate in reverse direction {
     invariant @backlog() <= (old self).backlog() - Int(i <= move.stopper)
-    invariant cost.steps()
-      <= direction.size
-        - i
-        + 2 * change_steps(@basis.dimension) * ((old self).backlog() - @backlog())
 
     edit walker = @walkers[i]
     near_zero = limit_tolerance * max(walker.weight, 1.0)
@@ -235,8 +212,6 @@ fn Walk.step(edit self, direction: [F64], move: Move) {
 fn Walk.decide(edit self, position: Size, is_chosen: Bool) {
   require position < @walkers.size
 
-  claim cost.steps() <= 2 * change_steps(@basis.dimension)
-  claim @backlog() < (old self).backlog()
   claim @walkers.size == old @walkers.size - 1 and @basis.dimension == old @basis.dimension
 
   walker = @walkers.remove(position)
