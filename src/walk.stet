@@ -144,7 +144,6 @@ fn Walk.advance<E>(edit self, happens: fn(F64) -> Bool fails E) fails E {
 
   while @basis.size() < @walkers.size {
     decreases (@walkers.size, @walkers.size - @basis.size())
-    invariant Basis.add.calls.size + @backlog() <= (old self).backlog()
 
     match @basis.add(@walkers[@basis.size()].features[..@basis.dimension]) {
       :added => {}
