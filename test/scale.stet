@@ -103,4 +103,10 @@ fn main() {
       fail Disappointment { reason: "time grew faster than the records for {shape.name}" }
     }
   }
+
+  // A test runner may have a feature for each line that its cases cover. Here too, linear growth
+  // would give a ratio of 20, and quadratic growth 400.
+  if best_time(:dense, 20, 500) * 150 < best_time(:dense, 20, 10_000) {
+    fail Disappointment { reason: "time grew much faster than the features" }
+  }
 }
