@@ -1,0 +1,71 @@
+// Checks that rounding the last few records never takes far longer than walking through all of
+// them, however many features there are.
+import random
+import ../src/population { Population }
+import ../src/walk { Walk }
+
+// The kinds of population. They differ in which features free a record when they're given up.
+type Shape =
+  | dense     // Just the first few do, one for each record.
+  | sparse    // Flags, of which each record has about three.
+  | groups    // Each record has a feature to itself, and those are spread evenly among the rest.
+  | repeated  // Each feature is listed twice.
+  | outliers  // A record's later features can dwarf its earlier ones.
+
+fn made_up_population(
+  shape: Shape,
+  count: Size,
+  feature_count: Size,
+  edit rng: random.Rng,
+) -> Population {
+  records = List.filled_by(count, record => {
+    values = List.filled_by(feature_count, _ => rng.normal())
+    List.filled_by(feature_count, i => match shape {
+      :dense => values[i]
+      :sparse => F64(Int(rng.below(feature_count) < 3))
+      :groups => F64(Int(i == record * feature_count / count))
+      :repeated => values[i / 2]
+      :outliers => values[i] * 10.0.powi(rng.between(-30, 30))
+    })
+  })
+
+  Population.of(records, _ => 0.3, features => features)
+}
+
+// Returns how many times longer the landing takes than the flight.
+fn slowdown(population: Population, edit rng: random.Rng) -> F64 {
+  order = List.filled_by(population.size(), i => Size(i))
+  start = Clock.monotonic()
+  var cube_walk = Walk.fly(population, order, chance => rng.chance(chance))
+  flown = Clock.monotonic()
+  cube_walk.land(chance => rng.chance(chance))
+  (Clock.monotonic() - flown).float_seconds() / (flown - start).float_seconds()
+}
+
+// Returns the first slowdown that's within the limit, or else the last of a few tries, in case the
+// machine was busy.
+fn fair_slowdown(population: Population, limit: F64, edit rng: random.Rng) -> F64 {
+  for _ in 0..2 {
+    ratio = slowdown(population, edit rng)
+    if ratio <= limit { return ratio }
+  }
+
+  slowdown(population, edit rng)
+}
+
+fn main() -> u8 {
+  var rng = random.new(2027), code: u8 = 0
+  for shape in Shape.all {
+    for (count, feature_count) in [(3, 10_000), (30, 1000), (250, 250)] {
+      // The slowdown may grow with the logarithm of the features, but not with their number.
+      limit = 4.0 * F64(feature_count).log2()
+      frame = made_up_population(shape, count, feature_count, edit rng)
+      ratio = fair_slowdown(frame, limit, edit rng)
+      verdict = if ratio <= limit { "fine" } else { "too slow" }
+      Console.print("{shape.name}: {count} × {feature_count}: {ratio.to_fixed(1)} times, {verdict}")
+      if ratio > limit { code = 1 }
+    }
+  }
+
+  code
+}
