@@ -1,20 +1,5 @@
 import random
-
-// Expects the combination to cancel, to within a small share of the lengths that went into it.
-fn expect_dependency(vectors: [List<F64>], coefficients: [F64]) {
-  expect coefficients.size == vectors.size
-  expect coefficients.all(c => c.is_finite()) and coefficients.any(c => c.abs() >= 1.0)
-
-  var scale = 0.0
-  for i, vector in vectors {
-    scale += coefficients[i].abs() * vector.sum(entry => entry.abs())
-  }
-
-  for entry in 0..vectors[0].size {
-    left_over = math.exact_dot(coefficients, vectors.map(vector => vector[entry]))
-    expect left_over.abs() <= 2e-13 * scale
-  }
-}
+import ./fixtures { expect_dependency }
 
 test "a dependent vector is expressed by the others, and isn't added" {
   var basis = Basis.new(3)

@@ -1,4 +1,5 @@
 // Records and helpers that the tests share.
+import math
 import random
 import ./population { Population }
 
@@ -55,6 +56,23 @@ pub fn any_rows(edit rng: random.Rng, count: Size, feature_count: Size) -> List<
     tied_rows(edit rng, count, feature_count)
   } else {
     awkward_rows(edit rng, count, feature_count)
+  }
+}
+
+// Expects the combination to cancel, to within a small share of the lengths that went into it, or
+// to within `floor`.
+pub fn expect_dependency(vectors: [List<F64>], coefficients: [F64], floor: F64 = 0.0) {
+  expect coefficients.size == vectors.size
+  expect coefficients.all(c => c.is_finite()) and coefficients.any(c => c.abs() >= 1.0)
+
+  var scale = 0.0
+  for i, vector in vectors {
+    scale += coefficients[i].abs() * vector.sum(entry => entry.abs())
+  }
+
+  for entry in 0..vectors[0].size {
+    left_over = math.exact_dot(coefficients, vectors.map(vector => vector[entry]))
+    expect left_over.abs() <= 2e-13 * scale + floor
   }
 }
 

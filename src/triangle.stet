@@ -12,6 +12,9 @@ const negligible_length = 1e-100
 // A dependency is scaled down when one of its coefficients passes this, long before any overflows.
 const largest_coefficient = 1e100
 
+// A coordinate this small counts as 0, since its square would be close to underflowing.
+const negligible_coordinate = 1e-150
+
 // Vector i is a combination of axes 0 to i, and columns[i] has those i + 1 amounts.
 pub type Triangle { columns: List<List<F64>> }
   claim every i, column in @columns { column.size == i + 1 }
@@ -28,6 +31,36 @@ pub fn Triangle.push(edit self, take amounts: List<F64>) {
   require amounts.size == @size() + 1
 
   @columns.push(amounts)
+}
+
+// Lengthens each vector by one entry.
+pub fn Triangle.add_dimension(edit self, take entries: List<F64>) {
+  require entries.size == @size()
+
+  claim @size() == (old self).size()
+
+  // The entries lie along an extra axis. Rotating it with each of the others clears them in turn.
+  var extra = entries
+  for i in 0..@columns.size {
+    rotation = Rotation.clearing(@columns[i][i], extra[i]) else continue
+    for j in i..@columns.size {
+      (@columns[j][i], extra[j]) = rotation.apply(@columns[j][i], extra[j])
+    }
+  }
+}
+
+// Finds the first vector that depends on those before it, given how many entries each vector has.
+pub fn Triangle.first_dependency(self, dimension: Size) -> List<F64>? {
+  claim match result {
+    none => @size() <= dimension
+    some(coefficients) => 1 <= coefficients.size <= @size()
+  }
+
+  for i, column in @columns {
+    if i == dimension or column[i].abs() <= tolerance_for(column) { return @dependency(column) }
+  }
+
+  none
 }
 
 // Turns a dependent vector's amounts along the first few axes into a dependency, by back
@@ -71,12 +104,14 @@ pub fn Triangle.remove(edit self, index: Size, rotate_axes: fn(Size, Rotation)) 
       column.size == if j < i { j + 1 } else { j + 2 }
     }
 
-    rotation = Rotation.clearing(@columns[i][i], @columns[i][i + 1])
-    for edit column in @columns[i..] {
-      (column[i], column[i + 1]) = rotation.apply(column[i], column[i + 1])
+    if Rotation.clearing(@columns[i][i], @columns[i][i + 1]) is some(rotation) {
+      for edit column in @columns[i..] {
+        (column[i], column[i + 1]) = rotation.apply(column[i], column[i + 1])
+      }
+
+      rotate_axes(i, rotation)
     }
 
-    rotate_axes(i, rotation)
     @columns[i].truncate(i + 1)
   }
 }
@@ -84,8 +119,10 @@ pub fn Triangle.remove(edit self, index: Size, rotate_axes: fn(Size, Rotation)) 
 // A Givens rotation.
 pub type Rotation { cosine: F64, sine: F64 }
 
-// Returns the rotation that takes (x, y) to the positive x axis.
-fn Rotation.clearing(x: F64, y: F64) -> Rotation {
+// Returns the rotation that takes (x, y) to the x axis, or none if it's already there.
+fn Rotation.clearing(x: F64, y: F64) -> Rotation? {
+  if y.abs() <= negligible_coordinate { return none }
+
   radius = (x * x + y * y).sqrt()
   Rotation { cosine: x / radius, sine: y / radius }
 }
