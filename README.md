@@ -70,9 +70,10 @@ Floating-point error in a total is normally under 1e-10 of the feature's total m
 more in a freak draw that gives very rare records huge weights: up to 1e-12 of that magnitude,
 divided by the draw's chance.
 
-For n records and p features, time grows as n·p², plus at most p⁴ for the rounding, and memory as
-n·p. On one core, a million records took 0.2 s with 3 features and 0.6 s with 10, and 10,000 records
-took 0.9 s with 300.
+For n records and p features, let k be the smaller of the two. Time grows as n·p·k, plus at most
+k²·p·log p for the rounding, and memory as n·p, plus k²·log p. On one core, a million records took
+0.7 s with 3 features and 2 s with 10, and 100 records took 0.5 s with 4,000. Many of both is slow:
+10,000 records in 1,000 groups took over a minute.
 
 ## What's proved
 These are proved for any probabilities, features and random numbers, by the claims in cube.stet and
@@ -91,7 +92,7 @@ the record.
 - The random numbers that make the walk take a step are a share of their range that's within 1e-15
   of the step's chance. Working out that chance is only tested.
 - With n records and p features, the walk holds at most p + 1 records at a time. It looks for a
-  direction among them at most 2n times, and at most 2p² more for the rounding. The time that this
+  direction among them at most 2n times, and at most 2p more for the rounding. The time that this
   and the rest of a draw take is only tested.
 - A draw always ends. It never panics, apart from one check at run time, that a random position is
   in range.

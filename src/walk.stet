@@ -6,6 +6,7 @@
 // terms a total is the sum of weight × feature, so a tiny probability never enters the algebra.
 import ./basis { Basis }
 import ./population { Population }
+import ./prefixes { Prefixes }
 
 // A weight that's within this share of a limit has reached it, and differs only by rounding.
 const limit_tolerance = 1e-12
@@ -16,16 +17,16 @@ const look_ahead = 8
 // An undecided record. Its full weight is infinite if its probability is too small to invert.
 type Walker { record: Size, features: List<F64>, weight: F64, full_weight: F64 }
 
-// The basis holds the features of the first few walkers, in the same order. Its dimension is the
-// number of features that are being kept.
-pub type Walk { pub readonly is_chosen: List<Bool>, walkers: List<Walker>, basis: Basis }
-  claim @basis.size() <= @walkers.size <= @basis.dimension + 1
+pub type Walk { pub readonly is_chosen: List<Bool>, feature_count: Size, walkers: List<Walker> }
+  claim @walkers.size <= @feature_count + 1
   claim every walker in @walkers {
-    walker.record < @is_chosen.size and walker.features.size >= @basis.dimension
+    walker.record < @is_chosen.size and walker.features.size == @feature_count
   }
 
   claim @walkers.all_distinct(walker => walker.record)
-  claim every method { @is_chosen.size == old @is_chosen.size }
+  claim every method {
+    @is_chosen.size == old @is_chosen.size and @feature_count == old @feature_count
+  }
 
   // A record that has been decided never walks again.
   claim every method {
@@ -36,14 +37,11 @@ spec fn Walk.is_walking(self, record: Int) -> Bool {
   any walker in @walkers { walker.record == record }
 }
 
-// Whether the walk has gone as far as it can without giving up a feature.
-pub spec fn Walk.is_at_rest(self) -> Bool { @walkers.size == @basis.size() }
-
 pub spec fn Walk.undecided_count(self) -> Int { @walkers.size }
 
-// The most times that the walkers can still be tried against the basis, with these features. Each
-// try either adds a walker to the basis or decides one.
-spec fn Walk.backlog(self) -> Int { 2 * @walkers.size - @basis.size() }
+// The most times that the walkers can still be tried against the basis. Each try either adds a
+// walker to the basis or decides one.
+spec fn Walk.backlog(self, basis: Basis) -> Int { 2 * @walkers.size - basis.size() }
 
 // Decides all but at most one record per feature, without changing any total. It takes in the
 // records that `order` lists, and leaves the others unchosen. `happens(chance)` has to return true
@@ -57,7 +55,7 @@ pub fn Walk.fly<E>(population: Population, order: [Size], happens: fn(F64) -> Bo
   claim if succeeds { Basis.add.calls.size <= 2 * order.size }
   claim terminates
   claim if succeeds {
-    result.is_at_rest() and result.is_chosen.size == population.size()
+    result.feature_count == population.feature_count and result.is_chosen.size == population.size()
   }
 
   claim if succeeds { result.undecided_count() <= population.feature_count }
@@ -67,13 +65,14 @@ pub fn Walk.fly<E>(population: Population, order: [Size], happens: fn(F64) -> Bo
 
   var walk = Walk {
     is_chosen: List.filled(population.size(), false),
+    feature_count: population.feature_count,
     walkers: [],
-    basis: Basis.new(population.feature_count),
   }
 
+  var basis = Basis.new(population.feature_count)
   units = feature_units(population)
   for at, record in order {
-    invariant Basis.add.calls.size + walk.backlog() <= 2 * at
+    invariant Basis.add.calls.size + walk.backlog(basis) <= 2 * at
     invariant every walker in walk.walkers { order[..at].has(walker.record) }
 
     if order.get(at + look_ahead) is some(upcoming) { population.prefetch(upcoming) }
@@ -82,10 +81,35 @@ pub fn Walk.fly<E>(population: Population, order: [Size], happens: fn(F64) -> Bo
     for i, unit in units { features[i] /= unit }
     full_weight = 1.0 / population.probabilities[record]
     walk.walkers.push(Walker { record, features, weight: 1.0, full_weight })
-    walk.advance(happens)
+    walk.advance(edit basis, happens)
   }
 
   walk
+}
+
+// Takes steps until the walkers are independent, when any further move would change a total. The
+// basis holds the features of the first few walkers, in the same order.
+fn Walk.advance<E>(edit self, edit basis: Basis, happens: fn(F64) -> Bool fails E) fails E {
+  require basis.dimension == @feature_count and basis.size() <= @walkers.size
+
+  claim if succeeds {
+    Basis.add.calls.size + @backlog(basis) <= (old self).backlog(old basis)
+  }
+
+  claim basis.dimension == old basis.dimension
+  claim if succeeds { @walkers.size == basis.size() }
+
+  while basis.size() < @walkers.size {
+    decreases @backlog(basis)
+
+    :dependent(direction) = basis.add(@walkers[basis.size()].features) else continue
+    decided = @step(direction, happens)
+    for earlier, position in decided {
+      invariant basis.size() <= @walkers.size + decided.size - earlier
+
+      if position < basis.size() { basis.remove(position) }
+    }
+  }
 }
 
 // Returns each feature's total magnitude. In these units, a feature that's measured in billions
@@ -103,58 +127,39 @@ fn feature_units(population: Population) -> List<F64> {
 
 // Decides the remaining records, by giving up the features one at a time, from last to first.
 pub fn Walk.land<E>(edit self, happens: fn(F64) -> Bool fails E) fails E {
-  proved require @is_at_rest()
-
   claim terminates
   claim if succeeds { @undecided_count() == 0 }
 
-  // Its work doesn't depend on the number of records.
+  // It looks for a direction at most once for each feature and once for each remaining record.
   claim if succeeds {
-    Basis.add.calls.size <= 2 * old @basis.dimension * old @basis.dimension
+    Prefixes.first_dependency.calls.size <= @feature_count + (old self).undecided_count()
   }
 
+  var kept = Prefixes.new(@walkers.map(walker => walker.features), @feature_count)
   while not @walkers.is_empty() {
-    decreases @basis.dimension
-    invariant Basis.add.calls.size
-      <= 2 * old @basis.dimension * (old @basis.dimension - @basis.dimension)
+    decreases kept.dimension() + kept.size()
+    invariant Prefixes.first_dependency.calls.size + kept.dimension() + kept.size()
+      <= @feature_count + (old self).undecided_count()
 
-    @relax_last_feature(happens)
+    @step_or_relax(edit kept, happens)
   }
 }
 
-fn Walk.relax_last_feature<E>(edit self, happens: fn(F64) -> Bool fails E) fails E {
-  require @basis.dimension > 0
-  proved require @is_at_rest()
+// Takes a step that changes no kept feature's total, or if there's none, gives up the last of them.
+fn Walk.step_or_relax<E>(edit self, edit kept: Prefixes, happens: fn(F64) -> Bool fails E) fails E {
+  require kept.size() == @walkers.size > 0
 
-  claim if succeeds { Basis.add.calls.size <= 2 * old @basis.dimension }
-  claim @basis.dimension == old @basis.dimension - 1
-  claim if succeeds { @is_at_rest() }
+  claim Prefixes.first_dependency.calls.size == 1
+  claim if succeeds { kept.size() == @walkers.size }
+  claim if succeeds {
+    kept.dimension() + kept.size() < (old kept).dimension() + (old kept).size()
+  }
 
-  @basis = Basis.new(@basis.dimension - 1)
-  @advance(happens)
+  direction = kept.first_dependency() else return kept.shorten()
+  for position in @step(direction, happens) { kept.remove(position) }
 }
 
 pub fn Walk.undecided(self) -> List<Size> { @walkers.map(walker => walker.record) }
-
-// Takes steps until the walkers are independent, when any further move would change a total.
-fn Walk.advance<E>(edit self, happens: fn(F64) -> Bool fails E) fails E {
-  claim if succeeds { Basis.add.calls.size + @backlog() <= (old self).backlog() }
-  claim @basis.dimension == old @basis.dimension
-  claim if succeeds { @is_at_rest() }
-
-  while @basis.size() < @walkers.size {
-    decreases (@walkers.size, @walkers.size - @basis.size())
-
-    match @basis.add(@walkers[@basis.size()].features[..@basis.dimension]) {
-      :added => {}
-      :dependent(direction) => {
-        forward = longest_move(@walkers, direction, 1.0)
-        backward = longest_move(@walkers, direction, -1.0)
-        @step(direction, fair_choice(forward, backward, happens))
-      }
-    }
-  }
-}
 
 // A signed distance along a direction, and the position of the walker that it brings to a limit.
 type Move { distance: F64, stopper: Size }
@@ -189,31 +194,48 @@ fn fair_choice<E>(a: Move, b: Move, happens: fn(F64) -> Bool fails E) -> Move fa
   if happens(ratio / (1.0 + ratio)) { long } else { short }
 }
 
-// Makes a move, and decides the walker that stopped it along with any that tied.
-fn Walk.step(edit self, direction: [F64], move: Move) {
-  require move.stopper < direction.size <= @walkers.size
+// Moves forward or backward along a direction, and decides the walker that stopped the move along
+// with any that tied. Returns the positions that they were removed from, in turn.
+fn Walk.step<E>(edit self, direction: [F64], happens: fn(F64) -> Bool fails E) -> List<Size>
+    fails E {
+  require 1 <= direction.size <= @walkers.size
 
-  claim @backlog() < (old self).backlog()
-  claim @walkers.size < old @walkers.size and @basis.dimension == old @basis.dimension
+  claim if succeeds {
+    result.size >= 1 and @walkers.size == old @walkers.size - result.size
+  }
 
+  claim if succeeds {
+    every earlier, position in result { position < old @walkers.size - earlier }
+  }
+
+  forward = longest_move(@walkers, direction, 1.0)
+  backward = longest_move(@walkers, direction, -1.0)
+  move = fair_choice(forward, backward, happens)
+
+  var decided = List<Size>()
   for i, rate in reverse direction {
-    invariant @backlog() <= (old self).backlog() - Int(i <= move.stopper)
+    invariant @walkers.size == old @walkers.size - decided.size and i <= @walkers.size
+    invariant i > move.stopper or decided.size >= 1
 
     edit walker = @walkers[i]
     near_zero = limit_tolerance * max(walker.weight, 1.0)
     walker.weight += move.distance * rate
 
     is_full = walker.weight >= (1.0 - limit_tolerance) * walker.full_weight
-    if i == move.stopper or is_full or walker.weight <= near_zero { @decide(i, is_full) }
+    if i == move.stopper or is_full or walker.weight <= near_zero {
+      @decide(i, is_full)
+      decided.push(i)
+    }
   }
+
+  decided
 }
 
 fn Walk.decide(edit self, position: Size, is_chosen: Bool) {
   require position < @walkers.size
 
-  claim @walkers.size == old @walkers.size - 1 and @basis.dimension == old @basis.dimension
+  claim @walkers.size == old @walkers.size - 1
 
   walker = @walkers.remove(position)
   @is_chosen[walker.record] = is_chosen
-  if position < @basis.size() { @basis.remove(position) }
 }

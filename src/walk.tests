@@ -102,12 +102,15 @@ test "the landing keeps the earlier features' totals as it gives up each later o
   var rng = random.new(seed)
   rows = any_rows(edit rng, count, feature_count)
   var walk = fly_in_order(rows, chance => rng.chance(chance))
-  for kept in reverse 0..feature_count {
-    if walk.undecided().is_empty() { break }
+  var kept = Prefixes.new(walk.walkers.map(walker => walker.features), feature_count)
+  while not walk.undecided().is_empty() {
+    kept_before = kept.dimension()
+    walk.step_or_relax(edit kept, chance => rng.chance(chance))
+    if kept.dimension() < kept_before {
+      expect kept.dimension() == kept_before - 1 and walk.undecided().size <= kept_before
+    }
 
-    walk.relax_last_feature(chance => rng.chance(chance))
-    expect walk.undecided().size <= kept
-    for feature in 0..kept { expect walk.keeps_total(rows, feature) }
+    for feature in 0..kept.dimension() { expect walk.keeps_total(rows, feature) }
   }
 }
 
