@@ -88,7 +88,9 @@ the record.
   really have.
 - When a refusal names a record, no earlier record has a bad probability, feature count or value.
   Whether `too_large` comes before or after another fault is only tested.
-- Refused records use no random numbers, and a `BadRandomNumber` holds one that's out of range.
+- Refused records use no random numbers, a random number that's out of range never leads to a
+  sample, and a `BadRandomNumber` holds one that's out of range. These cover the one function that
+  takes and checks the numbers. That none gets around its check is only tested.
 - The random numbers that make the walk take a step are a share of their range that's within 1e-15
   of the step's chance. Working out that chance is only tested.
 - With n records and p features, the walk holds at most p + 1 records at a time. It looks for a

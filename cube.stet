@@ -86,8 +86,9 @@ pub fn draw<T>(
     }
   }
 
-  // A good random number is never blamed.
+  // A good random number is never blamed, and a bad one never leads to a sample.
   claim if fails BadRandomNumber { value } { not (0.0 <= value < 1.0) }
+  claim if succeeds { check_number never failed }
 
   // A refused population uses no random numbers.
   claim if fails Invalid(_) { next_number never called }
@@ -128,6 +129,7 @@ fn draw_from(frame: Population, uniform: fn() -> F64) -> Sample fails BadRandomN
   }
 
   claim if fails BadRandomNumber { value } { not (0.0 <= value < 1.0) }
+  claim if succeeds { check_number never failed }
 
   // Any order gives the right probabilities. But in a fixed one, some neighbours could never be
   // chosen together.
@@ -192,7 +194,14 @@ fn happens(chance: F64, uniform: fn() -> F64) -> Bool fails BadRandomNumber {
 fn next_number(uniform: fn() -> F64) -> F64 fails BadRandomNumber {
   claim if succeeds { 0.0 <= result < 1.0 }
 
-  value = uniform()
-  if not (0.0 <= value < 1.0) { fail BadRandomNumber { value } }
-  value
+  number = uniform()
+  check_number(number)
+  number
+}
+
+fn check_number(number: F64) fails BadRandomNumber {
+  claim succeeds == (0.0 <= number < 1.0)
+  claim if fails BadRandomNumber { value } { identical(value, number) }
+
+  if not (0.0 <= number < 1.0) { fail BadRandomNumber { value: number } }
 }
