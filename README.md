@@ -36,7 +36,8 @@ sample with a simple one, and `stet run demo/main.stet` builds and runs it.
   - To fix the sample's size, make the probability the first feature. The size is then the sum of
     the probabilities, rounded up or down if that isn't whole.
   - To fix each group's share, add a feature per group, which is the probability for its members and
-    0 for the rest. Put those before features such as value.
+    0 for the rest. Put those before features such as value. If no record is in two groups, each
+    share is met like the size. If groups overlap, as regions and months do, some may be missed.
   - Units don't matter, and features may repeat each other.
 - **Random numbers** are independent, uniform, at least 0 and below 1. A draw takes at most two per
   record, and the same records and numbers give the same sample.
@@ -58,7 +59,8 @@ that's `not_finite`, or one that's `too_large`, which means that its magnitudes 
 up to over 1e308. It fails with `cube.BadRandomNumber` for a random number that's out of range.
 
 ## Accuracy and speed
-A probability within 1e-12 of 1 counts as 1, and one that has fallen to 1e-12 of its stated or
+Only a stated probability of exactly 1 makes a record certain. After a step of the walk, a
+probability within 1e-12 of 1 counts as 1, and one that has fallen to 1e-12 of its stated or
 previous value counts as 0. A record's features count as a mix of other records' if they're within
 1e-13 of one, with each feature measured against its total magnitude.
 

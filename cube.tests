@@ -35,6 +35,10 @@ test "certain records are chosen without any random numbers" {
   expect sample.balances == [Balance { total: 7.0, estimate: 7.0, imbalance: 0.0 }]
 }
 
+test "a record isn't certain just because its probability is within 1e-12 of 1" {
+  expect draw_rows([row(1.0 - 1e-13, [1.0])], () => almost_one).chosen.is_empty()
+}
+
 type FewRecords = Int where 0 <= it <= 30
 type FeatureCount = Int where 0 <= it <= 4
 

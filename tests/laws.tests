@@ -87,6 +87,32 @@ test "each group gets its exact share, even if the groups repeat the first featu
   expect List.filled_by(3, group => chosen.count(record => record % 3 == group)) == [3, 6, 21]
 }
 
+test "groups that don't overlap get their shares rounded up or down" (seed: u32) {
+  var rng = random.new(seed)
+  rows = List.filled_by(60, _ => {
+    (probability, group) = (0.01 + 0.98 * rng.float(), rng.below(20))
+    groups = List.filled_by(20, i => if i == group { probability } else { 0.0 })
+    row(probability, [probability] + groups + [rng.normal(), rng.normal().powi(9)])
+  })
+
+  // These features' estimates count the chosen records.
+  expect draw_rows(rows, () => rng.float()).balances[..21].all(count => count.imbalance.abs() < 1.0)
+}
+
+test "groups that overlap may miss even whole shares, and that's reported" (seed: u32) {
+  // No two of these records have just one member of each group between them.
+  var rng = random.new(seed)
+  rows = List.filled_by(4, record => {
+    row(
+      0.5,
+      [0.5] + List.filled_by(3, group => if record == group or record == 3 { 0.5 } else { 0.0 }),
+    )
+  })
+
+  misses = draw_rows(rows, () => rng.float()).balances.map(count => count.imbalance.abs())
+  expect misses == [0.0, 0.0, 0.0, 1.0]
+}
+
 test "a feature that adds up to almost nothing doesn't drown the others" (seed: u32) {
   var rng = random.new(seed)
   deviations = List.filled_by(50, _ => rng.normal())
