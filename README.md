@@ -69,8 +69,9 @@ Each step's chance is rounded down to the spacing of your random numbers, which 
 whose chance is under 2^-53 is never taken.
 
 Floating-point error in a total is normally under 1e-10 of the feature's total magnitude. It can be
-more in a freak draw that gives very rare records huge weights: up to 1e-12 of that magnitude,
-divided by the draw's chance.
+more in a freak draw that gives very rare records huge weights. But its average over all draws is
+under 1e-11, so an error of 1e-5, say, comes in at most one draw in a million. It can also put a
+fixed size off by one, which for a million records had a chance of about 1e-9.
 
 For n records and p features, let k be the smaller of the two. Time grows as n·p·k, plus at most
 k²·p·log p for the rounding, and memory as n·p, plus k²·log p. On one core, a million records took

@@ -136,14 +136,26 @@ test "each sample is as likely however the records are listed" {
 
 // The walk's rounding errors are multiplied by its weights, and a weight only gets large in an
 // unlikely draw. So an outcome's floating-point error may grow as its chance falls, but no faster.
-fn expect_balanced(rows: [Row], outcome: Outcome) {
-  for feature, balance in outcome.sample.balances {
-    weighted =
-      outcome.sample.rounded.map(i => rows[i].features[feature].abs() / rows[i].probability)
-    rounding = weighted.sorted_by(size => -size).first_items(feature + 1).sum()
+// That says little of a population with many outcomes, so their average error is limited too.
+fn expect_balanced(rows: [Row], outcomes: [Outcome]) {
+  for feature in 0..rows[0].features.size {
     magnitude = rows.sum(each_row => each_row.features[feature].abs())
-    expect balance.imbalance.abs() - rounding <= (1e-10 + 1e-12 / outcome.chance) * magnitude
+    var average = 0.0
+    for outcome in outcomes {
+      error = unexplained_imbalance(rows, outcome.sample, feature)
+      expect error <= (1e-10 + 1e-12 / outcome.chance) * magnitude
+      average += outcome.chance * error
+    }
+
+    expect average <= 1e-11 * magnitude
   }
+}
+
+fn unexplained_imbalance(rows: [Row], sample: Sample, feature: Size) -> F64 {
+  weighted = sample.rounded.map(i => rows[i].features[feature].abs() / rows[i].probability)
+  rounding = weighted.sorted_by(size => -size).first_items(feature + 1).sum()
+  excess = sample.balances[feature].imbalance.abs() - rounding
+  if excess < 0.0 { 0.0 } else { excess }
 }
 
 test "totals are reproduced in every outcome, however unlikely" (
@@ -159,9 +171,7 @@ test "totals are reproduced in every outcome, however unlikely" (
     any_rows(edit rng, count, feature_count)
   }
 
-  for outcome in outcomes_after(rows, List.filled_by(count - 1, _ => rng.float())) {
-    expect_balanced(rows, outcome)
-  }
+  expect_balanced(rows, outcomes_after(rows, List.filled_by(count - 1, _ => rng.float())))
 }
 
 // The first feature ends up off by 1.2e-6 if the rare records are both chosen.
@@ -172,5 +182,5 @@ test "two rare records that cancel each other can magnify a third's rounding err
     row(3.873377382158267e-20, [0.0, -1.0]),
   ]
 
-  for outcome in outcomes_after(rows, [almost_one, almost_one]) { expect_balanced(rows, outcome) }
+  expect_balanced(rows, outcomes_after(rows, [almost_one, almost_one]))
 }
