@@ -7,8 +7,11 @@
   first feature. It isn't added for them, since that could round one more record than they have
   features.
 - Rule 1 says "however small", but one random number can't express a chance under about 1e-16, so
-  such a step is never taken. Here that counts as floating-point error. Honouring it would mean
-  sometimes taking more than two numbers per record.
+  such a step is never taken. Over n records that can shift a probability by up to n·1e-16. Here
+  that counts as floating-point error. Honouring it would mean sometimes taking more than two
+  numbers per record.
+- The spec doesn't say that a seed has to give the same sample in a later version of the package,
+  and here it needn't. An auditor who has to repeat a draw should keep the version with the seed.
 
 ## Rules that must always hold
 1. Each record is chosen with the probability that I gave it, however small that is.
@@ -18,7 +21,8 @@
 4. The imbalance that I'm told is the imbalance of the sample that I got.
 5. My sample has only my records, none of them twice, and every one whose probability is 1.
 6. Numbers that make no sense are refused, and never turned into a sample.
-7. A draw always ends, and twice the records take about twice the time.
+7. A draw always ends. Once there are more records than features, twice the records take about twice
+   the time. The rounding never takes far longer than the rest of the draw.
 
 Rules 1 to 4 hold up to floating-point error.
 

@@ -65,8 +65,9 @@ previous value counts as 0. A record's features count as a mix of other records'
 1e-13 of one, with each feature measured against its total magnitude.
 
 Each step's chance is rounded down to the spacing of your random numbers, which is 2^-53 (about
-1e-16) for `rng.float()`. So a probability of 1e-12 is honoured to about four digits, and a step
-whose chance is under 2^-53 is never taken.
+1e-16) for `rng.float()`, so a step whose chance is under that is never taken. A record's chance
+can be off by that much for each record in the population. Among a few records, a probability of
+1e-12 is honoured to three or four digits. Among 6,000 nearly certain ones, it has come out 30% low.
 
 Floating-point error in a total is normally under 1e-10 of the feature's total magnitude. It can be
 more in a freak draw that gives very rare records huge weights. But its average over all draws is
@@ -111,6 +112,7 @@ the record.
 - **Totals are reproduced apart from the rounding,** to within the floating-point error above, and
   features are given up in order. The tests include ties, outliers, features that nearly repeat each
   other or add up to nothing, units from 1e-150 to 1e150, and every outcome of small populations.
+- A fixed size is met, and so are the shares of groups that don't overlap.
 - The reported totals, estimates and imbalances are right.
 - Every order of visiting the records is equally likely, so listing them differently changes no
   sample's chance. A feature's units don't matter either.
@@ -119,3 +121,4 @@ the record.
 - A bad random number is refused at once, and good ones always give a sample.
 - Time grows linearly up to a million records, with even, uneven and certain probabilities,
   and with dense features, sparse groups, repeated features and outliers.
+- The rounding takes at most 4·log₂ p times as long as the walk before it, for up to 10,000 features.
