@@ -22,7 +22,8 @@ pub data Sample {
   balances: List<Balance>,
 }
 
-pub data BadRandomNumber { value: F64 }
+// A good random number is never blamed.
+pub data BadRandomNumber { value: F64 } where not (0.0 <= value < 1.0)
 
 BadRandomNumber is Shown {
   fn text(self) -> Text {
@@ -86,8 +87,7 @@ pub fn draw<T>(
     }
   }
 
-  // A good random number is never blamed, and a bad one never leads to a sample.
-  claim if fails BadRandomNumber { value } { not (0.0 <= value < 1.0) }
+  // A bad random number never leads to a sample.
   claim if succeeds { check_number never failed }
 
   // A refused population uses no random numbers.
@@ -128,7 +128,6 @@ fn draw_from(frame: Population, uniform: fn() -> F64) -> Sample fails BadRandomN
     every i in result.rounded { not frame.is_certain(i) }
   }
 
-  claim if fails BadRandomNumber { value } { not (0.0 <= value < 1.0) }
   claim if succeeds { check_number never failed }
 
   // Any order gives the right probabilities. But in a fixed one, some neighbours could never be
