@@ -1,33 +1,36 @@
 # Notes
 
 ## Open questions
-- The spec doesn't say how a caller ranks the features. Here the first one listed is the most
-  important, and the last is relaxed first.
-- The spec doesn't promise a fixed sample size. A caller gets one by listing the probability as the
-  first feature. It isn't added for them, since that could round one more record than they have
-  features.
-- Rule 1 says "however small", but one random number can't express a chance under about 1e-16, so
-  such a step is never taken. Over n records that can shift a probability by up to n·1e-16. Here
-  that counts as floating-point error. Honouring it would mean sometimes taking more than two
-  numbers per record.
-- The spec doesn't say that a seed has to give the same sample in a later version of the package,
-  and here it needn't. An auditor who has to repeat a draw should keep the version with the seed.
+None.
 
 ## Rules that must always hold
-1. Each record is chosen with the probability that I gave it, however small that is.
+1. Each record is chosen with the probability that I gave it.
 2. The chosen records, weighted by inverse probability, add up to my population's totals, apart from
-   the rounding of at most one record per feature.
-3. A feature is never given up while a less important one is still kept.
-4. The imbalance that I'm told is the imbalance of the sample that I got.
+   the rounding of at most one record per feature. By groups it's at most two per feature, however
+   many groups there are.
+3. A feature is never given up while a less important one is still kept. The first feature is the
+   most important. By groups, the population's features are given up after the groups' own.
+4. The imbalance that I'm told is the imbalance of the sample that I got, and what I'm told of each
+   group is true of that sample.
 5. My sample has only my records, none of them twice, and every one whose probability is 1.
 6. Numbers that make no sense are refused, and never turned into a sample.
 7. A draw always ends. Once there are more records than features, twice the records take about twice
-   the time. The rounding never takes far longer than the rest of the draw.
+   the time, whether there's one group or one per record. The rounding never takes far longer than
+   the rest of the draw.
+8. Every group gets its share, which is the sum of its probabilities, rounded down or up. That's
+   never given up.
+9. Each group's own totals are reproduced, however small they are, apart from the rounding of at
+   most one of its records per feature, plus one.
 
-Rules 1 to 4 hold up to floating-point error.
+Rules 1 to 4, 8 and 9 hold up to floating-point error. That includes an error of up to 1e-16 in a
+probability, for each record in the population.
 
 ## Other rules
-- Records are visited in a random order, so a list's order has no effect on which samples are likely.
-- If several records are bad, the refusal is about the first of them. A feature that's too large
-  counts as a fault of the record that takes its sum over the limit.
+- The whole sample's size is only fixed on request, by making the probability the first feature.
+- A later version needn't give the same sample for a seed.
+- Records and groups are visited in a random order, so neither a list's order nor the labels'
+  spelling has any effect on which samples are likely.
+- If several records are bad, the refusal is about the first of them in the whole list. A feature
+  that's too large counts as a fault of the record that takes its sum over the limit.
 - A refused population uses none of the caller's random numbers, and nor does a certain record.
+- No label is asked for until every record has been accepted.
