@@ -1,21 +1,15 @@
 // The cube method's random walk (Deville and Tillé, 2004), on a few records at a time (Chauvet and
 // Tillé, 2006).
-//
-// The walk moves weights, where a record's weight is its current probability divided by its stated
-// one. A weight starts at 1, and ends at 0 or at the inverse of the stated probability. In those
-// terms a total is the sum of weight × feature, so a tiny probability never enters the algebra.
 import ./basis { Basis }
 import ./population { Population }
 import ./prefixes { Prefixes }
-
-// A weight that's within this share of a limit has reached it, and differs only by rounding.
-const limit_tolerance = 1e-12
+import ./weight { Weight, random_move }
 
 // Records are visited out of order, so each is fetched from memory this many turns early.
 const look_ahead = 8
 
-// An undecided record. Its full weight is infinite if its probability is too small to invert.
-type Walker { record: Size, features: List<F64>, weight: F64, full_weight: F64 }
+// An undecided record.
+type Walker { record: Size, features: List<F64>, weight: Weight }
 
 pub type Walk { pub readonly is_chosen: List<Bool>, feature_count: Size, walkers: List<Walker> }
   claim @walkers.size <= @feature_count + 1
@@ -79,8 +73,7 @@ pub fn Walk.fly<E>(population: Population, order: [Size], happens: fn(F64) -> Bo
 
     var features = copy population.features(record)
     for i, unit in units { features[i] /= unit }
-    full_weight = 1.0 / population.probabilities[record]
-    walk.walkers.push(Walker { record, features, weight: 1.0, full_weight })
+    walk.walkers.push(Walker { record, features, weight: Weight(population.probabilities[record]) })
     walk.advance(edit basis, happens)
   }
 
@@ -161,39 +154,6 @@ fn Walk.step_or_relax<E>(edit self, edit kept: Prefixes, happens: fn(F64) -> Boo
 
 pub fn Walk.undecided(self) -> List<Size> { @walkers.map(walker => walker.record) }
 
-// A signed distance along a direction, and the position of the walker that it brings to a limit.
-type Move { distance: F64, stopper: Size }
-
-// Returns the longest move with this sign that keeps every weight within its limits.
-fn longest_move(walkers: [Walker], direction: [F64], sign: F64) -> Move {
-  require 1 <= direction.size <= walkers.size
-
-  claim result.stopper < direction.size
-
-  var shortest = F64.infinity(), stopper = 0
-  for i, rate in direction {
-    if rate == 0.0 { continue }
-
-    walker = walkers[i]
-    room = if sign * rate > 0.0 { walker.full_weight - walker.weight } else { walker.weight }
-    distance = room / rate.abs()
-    if distance < shortest { (shortest, stopper) = (distance, i) }
-  }
-
-  Move { distance: sign * shortest, stopper }
-}
-
-// Picks one of two opposite moves so that the expected distance is zero, which is what preserves
-// each record's probability. It asks about the less likely one, because a chance near 0 keeps its
-// precision and a chance near 1 doesn't. That chance is 0 if the move is infinitely long.
-fn fair_choice<E>(a: Move, b: Move, happens: fn(F64) -> Bool fails E) -> Move fails E {
-  claim if succeeds { identical(result, a) or identical(result, b) }
-
-  (short, long) = if a.distance.abs() <= b.distance.abs() { (a, b) } else { (b, a) }
-  ratio = (short.distance / long.distance).abs()
-  if happens(ratio / (1.0 + ratio)) { long } else { short }
-}
-
 // Moves forward or backward along a direction, and decides the walker that stopped the move along
 // with any that tied. Returns the positions that they were removed from, in turn.
 fn Walk.step<E>(edit self, direction: [F64], happens: fn(F64) -> Bool fails E) -> List<Size>
@@ -208,22 +168,15 @@ fn Walk.step<E>(edit self, direction: [F64], happens: fn(F64) -> Bool fails E) -
     every earlier, position in result { position < old @walkers.size - earlier }
   }
 
-  forward = longest_move(@walkers, direction, 1.0)
-  backward = longest_move(@walkers, direction, -1.0)
-  move = fair_choice(forward, backward, happens)
-
+  move = random_move(@walkers, walker => walker.weight, direction, happens)
   var decided = List<Size>()
   for i, rate in reverse direction {
     invariant @walkers.size == old @walkers.size - decided.size and i <= @walkers.size
     invariant i > move.stopper or decided.size >= 1
 
-    edit walker = @walkers[i]
-    near_zero = limit_tolerance * max(walker.weight, 1.0)
-    walker.weight += move.distance * rate
-
-    is_full = walker.weight >= (1.0 - limit_tolerance) * walker.full_weight
-    if i == move.stopper or is_full or walker.weight <= near_zero {
-      @decide(i, is_full)
+    is_at_limit = @walkers[i].weight.shift(move.distance * rate)
+    if i == move.stopper or is_at_limit {
+      @decide(i)
       decided.push(i)
     }
   }
@@ -231,11 +184,11 @@ fn Walk.step<E>(edit self, direction: [F64], happens: fn(F64) -> Bool fails E) -
   decided
 }
 
-fn Walk.decide(edit self, position: Size, is_chosen: Bool) {
+fn Walk.decide(edit self, position: Size) {
   require position < @walkers.size
 
   claim @walkers.size == old @walkers.size - 1
 
   walker = @walkers.remove(position)
-  @is_chosen[walker.record] = is_chosen
+  @is_chosen[walker.record] = walker.weight.is_full()
 }

@@ -14,7 +14,7 @@ fn Walk.weights(self, rows: [Row]) -> List<F64> {
     if @is_chosen[i] { 1.0 / rows[i].probability } else { 0.0 }
   })
 
-  for walker in @walkers { weights[walker.record] = walker.weight }
+  for walker in @walkers { weights[walker.record] = walker.weight.value }
   weights
 }
 
