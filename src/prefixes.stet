@@ -4,7 +4,7 @@
 // entry would leave more rounding behind than the small ones can bear. So this saves factorizations
 // of shorter prefixes, each halfway from the one before to the length that was wanted, and builds
 // on the nearest. Cutting d entries down to none then adds each entry at most log2(d) + 1 times.
-import ./triangle { Triangle }
+import ./triangle { Triangle, combination }
 
 // A factorization of the vectors' first `dimension` entries.
 type Checkpoint { dimension: Size, coordinates: Triangle }
@@ -67,6 +67,18 @@ fn Prefixes.lengthen_to(edit self, wanted: Size) {
 
     @current.dimension = halfway
   }
+}
+
+// Inserts a combination of the vectors, which has a coefficient for each of them.
+pub fn Prefixes.insert(edit self, index: Size, coefficients: [F64]) {
+  require index <= @size() and coefficients.size == @size()
+
+  claim @size() == (old self).size() + 1 and @dimension() == (old self).dimension()
+
+  prefix = combination(@vectors, vector => vector[..@dimension()], coefficients, @dimension())
+  @vectors.insert(index, prefix)
+  @current.coordinates.insert(index, coefficients)
+  for edit checkpoint in @saved { checkpoint.coordinates.insert(index, coefficients) }
 }
 
 // Removes a vector, and keeps the others in order.

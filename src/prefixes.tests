@@ -1,3 +1,4 @@
+import math
 import random
 import ./basis { Basis }
 import ./fixtures { expect_dependency }
@@ -87,4 +88,56 @@ test "dependencies are accurate, however much the entries differ in size" (
     // As in a basis, a difference of under 1e-100 counts as none.
     expect_dependency(plain[..coefficients.size], coefficients, floor: 1e-100)
   })
+}
+
+test "an inserted combination still stands when the vectors that made it are gone" {
+  var prefixes = Prefixes.new([[0.5, 0.0, 1.0], [1.0, 1.0, 0.0], [0.0, 0.25, 0.0]], 3)
+  prefixes.insert(0, [2.0, -1.0, 0.0])
+  prefixes.remove(1)
+  prefixes.remove(1)
+  expect prefixes.first_dependency() is none
+  prefixes.shorten()
+  expect_dependency([[0.0, -1.0], [0.0, 0.25]], prefixes.first_dependency() else [])
+}
+
+test "a combination that cancels apart from rounding is zero" {
+  var prefixes = Prefixes.new([[0.1], [0.3]], 1)
+  prefixes.insert(0, [3.0, -1.0])
+  expect prefixes.first_dependency() == [-1.0]
+}
+
+test "after insertions, it finds the same dependent vector as starting from scratch would" (
+  seed: u32,
+  count: VectorCount,
+  dimension: Dimension,
+) {
+  var rng = random.new(seed)
+  var plain = List.filled_by(count, _ => List.filled_by(dimension, _ => 0.1 * rng.normal()))
+  var prefixes = Prefixes.new(plain, dimension)
+  for _ in 0..if count == 0 { 0 } else { 60 } {
+    if prefixes.dimension() > 0 and rng.chance(0.5) {
+      prefixes.shorten()
+      for edit vector in plain { _ = vector.pop() }
+    }
+
+    // One vector takes a small share of another, and moves to a random place.
+    (replaced, other, index) = (rng.below(count), rng.below(count), rng.between(0, count))
+    var coefficients = List.filled(count, 0.0)
+    coefficients[other] = 0.1 * rng.normal()
+    coefficients[replaced] = 1.0
+    prefixes.insert(index, coefficients)
+    plain.insert(index, List.filled_by(prefixes.dimension(), entry => {
+      math.dot(coefficients, plain.map(vector => vector[entry]))
+    }))
+
+    // A tiny share can hide this dependency within rounding, so it's only checked if it's found.
+    if prefixes.first_dependency() is some(found) { expect_dependency(plain[..found.size], found) }
+
+    moved_to = if index <= replaced { replaced + 1 } else { replaced }
+    prefixes.remove(moved_to)
+    _ = plain.remove(moved_to)
+    found = prefixes.first_dependency()
+    expect found?.size == dependency_from_scratch(plain)?.size
+    if found is some(dependency) { expect_dependency(plain[..dependency.size], dependency) }
+  }
 }

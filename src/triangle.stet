@@ -33,6 +33,29 @@ pub fn Triangle.push(edit self, take amounts: List<F64>) {
   @columns.push(amounts)
 }
 
+// Inserts a combination of the vectors, which has a coefficient for each of them.
+pub fn Triangle.insert(edit self, index: Size, coefficients: [F64]) {
+  require index <= @size() and coefficients.size == @size()
+
+  claim @size() == (old self).size() + 1
+
+  // The later vectors move up a place, and get room for one more coordinate.
+  var amounts = combination(@columns, column => column, coefficients, @columns.size + 1)
+  for edit column in @columns[index..] { column.push(0.0) }
+
+  // The new vector has too many coordinates. Rotating two axes clears the last of them.
+  for i in reverse index..@columns.size {
+    rotation = Rotation.clearing(amounts[i], amounts[i + 1]) else continue
+    (amounts[i], amounts[i + 1]) = rotation.apply(amounts[i], amounts[i + 1])
+    for edit column in @columns[i..] {
+      (column[i], column[i + 1]) = rotation.apply(column[i], column[i + 1])
+    }
+  }
+
+  amounts.truncate(index + 1)
+  @columns.insert(index, amounts)
+}
+
 // Lengthens each vector by one entry.
 pub fn Triangle.add_dimension(edit self, take entries: List<F64>) {
   require entries.size == @size()
@@ -140,6 +163,32 @@ pub fn Rotation.apply_to_all(self, edit xs: [F64], edit ys: [F64]) {
 // A vector depends on some others if it's no further than this from a combination of them.
 pub fn tolerance_for(vector: [F64]) -> F64 {
   max(dependence_tolerance * length(vector), negligible_length)
+}
+
+// Adds up a multiple of each item's vector, taking a short vector's missing entries as 0. An entry
+// that all but cancels becomes 0, or its rounding error would pass for a direction of its own.
+pub fn combination<T>(
+  items: [T],
+  vector_of: fn(T) -> [F64],
+  coefficients: [F64],
+  dimension: Size,
+) -> List<F64> {
+  require coefficients.size == items.size
+
+  claim result.size == dimension
+
+  var sums = List.filled(dimension, 0.0)
+  for i, item in items {
+    if coefficients[i] == 0.0 { continue }
+
+    for at, entry in vector_of(item) {
+      term = coefficients[i] * entry
+      sums[at] += term
+      if sums[at].abs() <= dependence_tolerance * term.abs() { sums[at] = 0.0 }
+    }
+  }
+
+  sums
 }
 
 pub fn subtract_multiple(edit target: [F64], multiple: F64, vector: [F64]) {
