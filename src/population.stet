@@ -105,6 +105,18 @@ pub fn Population.of<T>(
   Population { probabilities, feature_count: weighted_totals.size, values }
 }
 
+// Returns a population of just these records, in this order.
+pub fn Population.subset(self, records: [Size]) -> Population {
+  proved require every record in records { record < @size() }
+
+  claim result.size() == records.size and result.feature_count == @feature_count
+
+  var values = List<F64>()
+  for record in records { values.extend(@features(record)) }
+  probabilities = records.map(record => @probabilities[record])
+  Population { probabilities, feature_count: @feature_count, values }
+}
+
 pub fn Population.size(self) -> Size { @probabilities.size }
 
 pub fn Population.is_certain(self, record: Size) -> Bool {

@@ -6,6 +6,11 @@ test "each record keeps its own numbers" {
   expect population.features(0) == [1.0, -2.0] and population.features(1) == [0.0, 4.0]
 }
 
+test "a subset has the records that were asked for, in that order" {
+  rows = [row(0.5, [1.0, -2.0]), row(1.0, [0.0, 4.0]), row(0.1, [7.0, 8.0])]
+  expect population_of(rows).subset([2, 0]) == population_of([rows[2], rows[0]])
+}
+
 test "there may be no records, or no features" {
   expect population_of([]).size() == 0 and population_of([]).feature_count == 0
   expect population_of([row(0.5, [])]).features(0).is_empty()

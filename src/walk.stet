@@ -11,6 +11,9 @@ const look_ahead = 8
 // An undecided record.
 type Walker { record: Size, features: List<F64>, weight: Weight }
 
+// A record that a flight left undecided.
+pub data Leftover { record: Size, weight: Weight }
+
 pub type Walk { pub readonly is_chosen: List<Bool>, feature_count: Size, walkers: List<Walker> }
   claim @walkers.size <= @feature_count + 1
   claim every walker in @walkers {
@@ -108,7 +111,7 @@ fn Walk.advance<E>(edit self, edit basis: Basis, happens: fn(F64) -> Bool fails 
 // Returns each feature's total magnitude. In these units, a feature that's measured in billions
 // can't drown one that's measured in millionths. Records that are certain take no part in the walk,
 // so they don't count, and they're often the largest.
-fn feature_units(population: Population) -> List<F64> {
+pub fn feature_units(population: Population) -> List<F64> {
   var totals = List.filled(population.feature_count, 0.0)
   for record in 0..population.size() {
     if population.is_certain(record) { continue }

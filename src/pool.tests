@@ -1,0 +1,93 @@
+import math
+import random
+import ./fixtures { Paths, Row, any_rows, population_of, row }
+
+type FewRecords = Int where 0 <= it <= 8
+type FeatureCount = Int where 0 <= it <= 5
+
+// Returns the positions of each group's records. There may be one group, or one per record.
+fn any_groups(edit rng: random.Rng, count: Size) -> List<List<Size>> {
+  group_count = rng.between(1, 2 * count + 1) / rng.between(1, 8) + 1
+  List.filled_by(count, i => Size(i)).group_by(_ => rng.below(group_count)).values()
+}
+
+// Pools every record of each group, as it was before any walk.
+fn fly_all(rows: [Row], groups: [List<Size>], happens: fn(F64) -> Bool) -> Pool {
+  leftovers = groups.map(records => {
+    records.map(record => Leftover { record, weight: Weight(rows[record].probability) })
+  })
+
+  Pool.fly(population_of(rows), leftovers, happens)
+}
+
+fn Pool.weights(self, rows: [Row]) -> List<F64> {
+  var weights = List.filled_by(rows.size, i => {
+    if @is_chosen[i] { 1.0 / rows[i].probability } else { 0.0 }
+  })
+
+  for member in @members { weights[member.record] = member.weight.value }
+  weights
+}
+
+fn Pool.keeps_total(self, rows: [Row], feature: Size) -> Bool {
+  values = rows.map(each_row => each_row.features[feature])
+  error = math.exact_dot(@weights(rows), values) - math.exact_sum(values)
+  error.abs() <= 1e-10 * values.sum(value => value.abs())
+}
+
+// Whether the group's current probabilities add up to between its share's floor and its ceiling.
+fn Pool.keeps_share(self, rows: [Row], group: [Size]) -> Bool {
+  weights = @weights(rows)
+  share = group.sum(record => rows[record].probability)
+  size = group.sum(record => weights[record] * rows[record].probability)
+  share.floor() - 1e-10 <= size <= share.ceil() + 1e-10
+}
+
+test "two groups' errors cancel" {
+  rows = [row(0.5, [1.0]), row(0.5, [3.0]), row(0.5, [1.0]), row(0.5, [3.0])]
+  is_long = each(true, false)
+  pool = fly_all(rows, [[0, 1], [2, 3]], _ => is_long)
+  expect pool.is_chosen == [true, false, false, true]
+    or pool.is_chosen == [false, true, true, false]
+}
+
+test "a group's last record can trade with another group's" {
+  is_long = each(true, false)
+  pool = fly_all([row(0.3, [0.3]), row(0.7, [0.7])], [[0], [1]], _ => is_long)
+  expect pool.undecided().is_empty() and pool.is_chosen == [is_long, not is_long]
+}
+
+test "a feature that only repeats a group's size leaves none of it undecided" (seed: u32) {
+  var rng = random.new(seed)
+  rows = [0.1, 0.7, 0.3, 0.9].map(probability => row(probability, [3.0 * probability]))
+  expect fly_all(rows, [[0, 1, 2, 3]], chance => rng.chance(chance)).undecided().is_empty()
+}
+
+test "the flight keeps every total and share, and leaves at most two records per feature" (
+  seed: u32,
+  count: u8,
+  feature_count: FeatureCount,
+) {
+  var rng = random.new(seed)
+  (rows, groups) = (any_rows(edit rng, count, feature_count), any_groups(edit rng, count))
+  pool = fly_all(rows, groups, chance => rng.chance(chance))
+  expect pool.undecided().size <= 2 * feature_count
+  for feature in 0..feature_count { expect pool.keeps_total(rows, feature) }
+  for group in groups { expect pool.keeps_share(rows, group) }
+}
+
+test "over all of the flight's paths, each weight averages 1" (
+  seed: u32,
+  count: FewRecords,
+  feature_count: FeatureCount,
+) {
+  var rng = random.new(seed), paths = Paths.new(), means = List.filled(count, 0.0)
+  (rows, groups) = (any_rows(edit rng, count, feature_count), any_groups(edit rng, count))
+  loop {
+    pool = fly_all(rows, groups, chance => paths.happens(chance))
+    for i, weight in pool.weights(rows) { means[i] += paths.probability * weight }
+    if not paths.next() { break }
+  }
+
+  for mean in means { expect mean.is_near(1.0, 1e-10) }
+}
