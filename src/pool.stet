@@ -8,6 +8,7 @@
 // Only one link per feature can be independent, and that leaves at most two records per feature.
 import ./basis { Basis }
 import ./population { Population }
+import ./prefixes { Prefixes }
 import ./triangle { combination }
 import ./walk { Leftover, feature_units }
 import ./weight { Weight, random_move }
@@ -87,6 +88,37 @@ fn Pool.first_dependency(self, edit basis: Basis) -> List<F64>? {
   }
 
   none
+}
+
+// Decides the remaining records, by giving up the features one at a time, from last to first.
+pub fn Pool.land<E>(edit self, happens: fn(F64) -> Bool fails E) fails E {
+  var kept = @prefixes()
+  while not @members.is_empty() {
+    decreases kept.dimension() + @members.size
+
+    @step_or_relax(edit kept, happens)
+  }
+}
+
+// Returns the links' effects, followed by the members' features. Those are only there to make the
+// effects of new links from, since starting afresh for each would be far slower than the flight.
+fn Pool.prefixes(self) -> Prefixes {
+  vectors = @links.map(link => @effect(link)) + @members.map(member => member.features)
+  Prefixes.new(vectors, @feature_count)
+}
+
+// Takes a step that changes no kept feature's total, or if there's none, gives up the last of them.
+fn Pool.step_or_relax<E>(edit self, edit kept: Prefixes, happens: fn(F64) -> Bool fails E) fails E {
+  require kept.size() == @links.size + @members.size
+
+  coefficients = kept.first_dependency() else return kept.shorten()
+  if coefficients.size > @links.size { return kept.shorten() }
+
+  for position in @step(coefficients, happens) { kept.remove(@links.size + position) }
+  @relink(position => kept.remove(position))
+  for position in kept.size() - @members.size..@links.size {
+    kept.insert(position, List.filled(position, 0.0) + @direction([@links[position]], [1.0]))
+  }
 }
 
 pub fn Pool.undecided(self) -> List<Size> { @members.map(member => member.record) }

@@ -1,6 +1,6 @@
 import math
 import random
-import ./fixtures { Paths, Row, any_rows, population_of, row }
+import ./fixtures { Paths, Row, any_rows, population_of, row, vanishing_rows }
 
 type FewRecords = Int where 0 <= it <= 8
 type FeatureCount = Int where 0 <= it <= 5
@@ -90,4 +90,52 @@ test "over all of the flight's paths, each weight averages 1" (
   }
 
   for mean in means { expect mean.is_near(1.0, 1e-10) }
+}
+
+test "the landing keeps every share, and the earlier totals as it gives up each later one" (
+  seed: u32,
+  count: u8,
+  feature_count: FeatureCount,
+) {
+  var rng = random.new(seed)
+  (rows, groups) = (any_rows(edit rng, count, feature_count), any_groups(edit rng, count))
+  var pool = fly_all(rows, groups, chance => rng.chance(chance))
+  var kept = pool.prefixes()
+  while not pool.undecided().is_empty() {
+    kept_before = kept.dimension()
+    pool.step_or_relax(edit kept, chance => rng.chance(chance))
+    if kept.dimension() < kept_before {
+      expect kept.dimension() == kept_before - 1 and pool.undecided().size <= 2 * kept_before
+    }
+
+    for feature in 0..kept.dimension() { expect pool.keeps_total(rows, feature) }
+    for group in groups { expect pool.keeps_share(rows, group) }
+  }
+}
+
+test "over all paths to a landing, each record is chosen with its probability, even 1e-250" (
+  seed: u32,
+  count: FewRecords,
+  feature_count: FeatureCount,
+  is_vanishing: Bool,
+) {
+  var rng = random.new(seed), paths = Paths.new(), chances = List.filled(count, 0.0)
+  groups = any_groups(edit rng, count)
+  rows = if is_vanishing {
+    vanishing_rows(edit rng, count, feature_count)
+  } else {
+    any_rows(edit rng, count, feature_count)
+  }
+
+  loop {
+    var pool = fly_all(rows, groups, chance => paths.happens(chance))
+    pool.land(chance => paths.happens(chance))
+    for i, is_chosen in pool.is_chosen {
+      if is_chosen { chances[i] += paths.probability }
+    }
+
+    if not paths.next() { break }
+  }
+
+  for i, chance in chances { expect (chance / rows[i].probability).is_near(1.0, 1e-10) }
 }
