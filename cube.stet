@@ -3,8 +3,11 @@
 
 pub module
 
+import math
 import ./src/balance
+import ./src/grouping { Grouping }
 import ./src/population { Population }
+import ./src/strata
 import ./src/walk { Walk }
 
 pub type Balance = balance.Balance
@@ -19,6 +22,35 @@ pub data Sample {
   rounded: List<Size>,
 
   // One for each feature, in order. It's empty if there were no records to take features from.
+  balances: List<Balance>,
+}
+
+// A sample that was drawn by groups.
+pub data GroupedSample<Label> {
+  chosen: List<Size>,
+
+  // As in a Sample, but there can be two per feature, however many groups there are.
+  rounded: List<Size>,
+
+  // The whole population's.
+  balances: List<Balance>,
+
+  // Every group, even one with nothing chosen, in order of first appearance.
+  groups: List<Group<Label>>,
+}
+
+// How one group came out. Its records are named by their positions in the whole population.
+pub data Group<Label> {
+  label: Label,
+  record_count: Size,
+
+  // The sum of its probabilities. That many of its records are chosen, rounded down or up.
+  share: F64,
+  chosen: List<Size>,
+
+  // The records that account for all of the group's own imbalance, whether or not they were chosen.
+  // There's at most one per feature, plus one.
+  rounded: List<Size>,
   balances: List<Balance>,
 }
 
@@ -130,11 +162,7 @@ fn draw_from(frame: Population, uniform: fn() -> F64) -> Sample fails BadRandomN
 
   claim if succeeds { check_number never failed }
 
-  // Any order gives the right probabilities. But in a fixed one, some neighbours could never be
-  // chosen together.
-  var order = positions_where(frame.size(), record => not frame.is_certain(record))
-  shuffle(edit order, uniform)
-
+  order = visiting_order(frame, uniform)
   var cube_walk = Walk.fly(frame, order, chance => happens(chance, uniform))
   rounded = cube_walk.undecided().sorted()
   cube_walk.land(chance => happens(chance, uniform))
@@ -144,6 +172,68 @@ fn draw_from(frame: Population, uniform: fn() -> F64) -> Sample fails BadRandomN
   })
 
   Sample { chosen, rounded, balances: balance.measure(frame, chosen) }
+}
+
+// Draws a sample that's balanced within each group, and over the whole population.
+//
+// Records form a group if `label_of` gives them equal labels, and it's called once for each record.
+// A group's size is fixed without any feature. The other arguments are as for `draw`.
+pub fn draw_by_groups<T, Label: Key>(
+  records: [T],
+  label_of: fn(T) -> Label,
+  probability_of: fn(T) -> F64,
+  features_of: fn(T) -> List<F64>,
+  uniform: fn() -> F64,
+) -> GroupedSample<Label> fails Invalid | BadRandomNumber {
+  frame = Population.of(records, probability_of, features_of)
+  draw_groups_from(frame, Grouping.of(records, label_of), uniform)
+}
+
+fn draw_groups_from<Label>(
+  frame: Population,
+  take grouping: Grouping<Label>,
+  uniform: fn() -> F64,
+) -> GroupedSample<Label> fails BadRandomNumber {
+  order = visiting_order(frame, uniform)
+  outcome = strata.decide(frame, grouping.group_of, grouping.groups.size, order, chance => {
+    happens(chance, uniform)
+  })
+
+  is_chosen = List.filled_by(frame.size(), i => frame.is_certain(i) or outcome.is_chosen[i])
+  var groups = List<Group<Label>>()
+  for group, (label, members) in take grouping.groups {
+    groups.push(report(frame, label, members, is_chosen, outcome.rounded_by_group[group]))
+  }
+
+  chosen = positions_where(frame.size(), record => is_chosen[record])
+  rounded = positions_where(frame.size(), record => outcome.rounded.has(record))
+  GroupedSample { chosen, rounded, balances: balance.measure(frame, chosen), groups }
+}
+
+fn report<Label>(
+  frame: Population,
+  take label: Label,
+  members: [Size],
+  is_chosen: [Bool],
+  rounded: [Size],
+) -> Group<Label> {
+  group = frame.subset(members)
+  Group {
+    label,
+    record_count: members.size,
+    share: math.exact_sum(group.probabilities),
+    chosen: members.filter(record => is_chosen[record]),
+    rounded: members.filter(record => rounded.has(record)),
+    balances: balance.measure(group, positions_where(members.size, i => is_chosen[members[i]])),
+  }
+}
+
+// Returns the uncertain records in a random order. Any order gives the right probabilities. But in
+// a fixed one, some neighbours could never be chosen together.
+fn visiting_order(frame: Population, uniform: fn() -> F64) -> List<Size> fails BadRandomNumber {
+  var order = positions_where(frame.size(), record => not frame.is_certain(record))
+  shuffle(edit order, uniform)
+  order
 }
 
 spec fn are_ascending_positions(positions: [Size], count: Int) -> Bool {

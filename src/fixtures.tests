@@ -59,6 +59,12 @@ pub fn any_rows(edit rng: random.Rng, count: Size, feature_count: Size) -> List<
   }
 }
 
+// Returns a label for each record. There may be one group, or one per record.
+pub fn any_labels(edit rng: random.Rng, count: Size) -> List<Int> {
+  group_count = rng.between(1, 2 * count + 1) / rng.between(1, 8) + 1
+  List.filled_by(count, _ => rng.below(group_count))
+}
+
 // Expects the combination to cancel, to within a small share of the lengths that went into it, or
 // to within `floor`.
 pub fn expect_dependency(vectors: [List<F64>], coefficients: [F64], floor: F64 = 0.0) {

@@ -1,14 +1,14 @@
 import math
 import random
-import ./fixtures { Paths, Row, any_rows, population_of, row, vanishing_rows }
+import ./fixtures { Paths, Row, any_labels, any_rows, population_of, row, vanishing_rows }
 
 type FewRecords = Int where 0 <= it <= 8
 type FeatureCount = Int where 0 <= it <= 5
 
-// Returns the positions of each group's records. There may be one group, or one per record.
+// Returns the positions of each group's records.
 fn any_groups(edit rng: random.Rng, count: Size) -> List<List<Size>> {
-  group_count = rng.between(1, 2 * count + 1) / rng.between(1, 8) + 1
-  List.filled_by(count, i => Size(i)).group_by(_ => rng.below(group_count)).values()
+  labels = any_labels(edit rng, count)
+  List.filled_by(count, i => Size(i)).group_by(record => labels[record]).values()
 }
 
 // Pools every record of each group, as it was before any walk.

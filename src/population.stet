@@ -117,6 +117,19 @@ pub fn Population.subset(self, records: [Size]) -> Population {
   Population { probabilities, feature_count: @feature_count, values }
 }
 
+// Returns the same records with the probability as an extra first feature, whose total is the size.
+pub fn Population.with_size_feature(self) -> Population {
+  claim result.size() == @size() and result.feature_count == @feature_count + 1
+
+  var values = List<F64>()
+  for record, probability in @probabilities {
+    values.push(probability)
+    values.extend(@features(record))
+  }
+
+  Population { probabilities: @probabilities, feature_count: @feature_count + 1, values }
+}
+
 pub fn Population.size(self) -> Size { @probabilities.size }
 
 pub fn Population.is_certain(self, record: Size) -> Bool {

@@ -157,6 +157,10 @@ fn Walk.step_or_relax<E>(edit self, edit kept: Prefixes, happens: fn(F64) -> Boo
 
 pub fn Walk.undecided(self) -> List<Size> { @walkers.map(walker => walker.record) }
 
+pub fn Walk.leftovers(self) -> List<Leftover> {
+  @walkers.map(walker => Leftover { record: walker.record, weight: walker.weight })
+}
+
 // Moves forward or backward along a direction, and decides the walker that stopped the move along
 // with any that tied. Returns the positions that they were removed from, in turn.
 fn Walk.step<E>(edit self, direction: [F64], happens: fn(F64) -> Bool fails E) -> List<Size>

@@ -1,0 +1,165 @@
+// Examples of drawing by groups, through the public interface alone.
+import cube { Balance, Group, GroupedSample, Invalid }
+import random
+
+data Case { label: Text, probability: F64, features: List<F64> }
+
+fn case(label: Str, probability: F64, take features: List<F64>) -> Case {
+  Case { label, probability, features }
+}
+
+fn draw_cases(cases: [Case], uniform: fn() -> F64) -> GroupedSample<Text> {
+  cube.draw_by_groups(cases, one => one.label, one => one.probability, one => one.features, uniform)
+}
+
+fn balance(total: F64, estimate: F64) -> Balance {
+  Balance { total, estimate, imbalance: estimate - total }
+}
+
+// Expects a count to be within four standard errors of its share of the draws.
+fn expect_share(count: Int, draws: Int, share: F64) {
+  expect F64(count).is_near(share * F64(draws), 4.0 * (share * (1.0 - share) * F64(draws)).sqrt())
+}
+
+test "no records give no groups" {
+  expect draw_cases([], () => panic("nothing is left to chance"))
+    == GroupedSample { chosen: [], rounded: [], balances: [], groups: [] }
+}
+
+test "each group gets its share without any features" (seed: u32) {
+  var rng = random.new(seed)
+  cases =
+    List.filled_by(34, i => if i % 9 == 1 { case("east", 0.5, []) } else { case("west", 0.1, []) })
+  sample = draw_cases(cases, () => rng.float())
+  expect sample.chosen.size == 5 and sample.rounded.is_empty()
+  expect sample.groups.map(
+    group => (group.label, group.record_count, group.share, group.chosen.size)
+  ) == [("west", 30, 3.0, 3), ("east", 4, 2.0, 2)]
+}
+
+test "the whole size is fixed even if each record has a group to itself" {
+  cases = List.filled_by(10, i => case("{i}", 0.3, [0.3]))
+  var rng = random.new(2027), counts = List.filled(10, 0)
+  for _ in 0..3000 {
+    sample = draw_cases(cases, () => rng.float())
+    expect sample.chosen.size == 3 and sample.groups.size == 10
+    expect sample.groups.count(group => group.chosen.is_empty()) == 7
+    for record in sample.chosen { counts[record] += 1 }
+  }
+
+  for count in counts { expect_share(count, 3000, 0.3) }
+}
+
+test "each group is balanced by itself" (seed: u32) {
+  var rng = random.new(seed)
+  cases = ["a", "b"].flat_map(label => [1.0, 1.0, 3.0, 3.0].map(x => case(label, 0.5, [x])))
+  sample = draw_cases(cases, () => rng.float())
+  expect sample.balances == [balance(16.0, 16.0)] and sample.groups.size == 2
+  for group in sample.groups {
+    expect group.chosen.map(record => cases[record].features[0]) == [1.0, 3.0]
+    expect group.balances == [balance(8.0, 8.0)]
+  }
+}
+
+test "a thousand groups' errors cancel, apart from an odd one out" {
+  var rng = random.new(each(1..=3))
+  group_count = each(1000, 1001)
+  cases = List.filled_by(2 * group_count, i => case("{i / 2}", 0.5, [[1.0, 3.0][i % 2]]))
+  sample = draw_cases(cases, () => rng.float())
+  expect sample.groups.size == group_count
+  for group in sample.groups {
+    expect group.chosen.size == 1
+    expect group.balances == [balance(4.0, 2.0)] or group.balances == [balance(4.0, 6.0)]
+  }
+
+  if group_count == 1000 {
+    expect sample.chosen.count(record => record % 2 == 1) == 500
+    expect sample.balances == [balance(4000.0, 4000.0)] and sample.rounded.is_empty()
+  } else {
+    expect sample.balances[0].total == 4004.0 and sample.balances[0].imbalance.abs() == 2.0
+    expect sample.rounded.size == 2 and sample.groups.any(group => group.rounded == sample.rounded)
+  }
+}
+
+test "the last feature is given up before the first, and before any group's size" {
+  cases = [
+    case("a", 0.5, [1.0, 1.0]),
+    case("a", 0.5, [0.0, 0.0]),
+    case("b", 0.5, [1.0, 0.0]),
+    case("b", 0.5, [0.0, 1.0]),
+  ]
+
+  var rng = random.new(2027), outer_count = 0
+  for _ in 0..2000 {
+    sample = draw_cases(cases, () => rng.float())
+    imbalances = sample.balances.map(each_one => each_one.imbalance)
+    expect sample.rounded == [0, 1, 2, 3]
+    if sample.chosen == [0, 3] {
+      expect imbalances == [0.0, 2.0]
+      outer_count += 1
+    } else {
+      expect sample.chosen == [1, 2] and imbalances == [0.0, -2.0]
+    }
+  }
+
+  expect_share(outer_count, 2000, 0.5)
+}
+
+test "certain records count towards their group's size" {
+  cases = [case("a", 1.0, [5.0]), case("a", 0.5, [2.0]), case("b", 1.0, [7.0])]
+  is_all = each(false, true)
+  sample = draw_cases(cases, () => if is_all { 0.5 } else { 0.5 - 1e-15 })
+  expect sample.chosen == if is_all { [0, 1, 2] } else { [0, 2] }
+  expect sample.groups == [
+    Group {
+      label: "a",
+      record_count: 2,
+      share: 1.5,
+      chosen: if is_all { [0, 1] } else { [0] },
+      rounded: [1],
+      balances: [balance(7.0, if is_all { 9.0 } else { 5.0 })],
+    },
+    Group {
+      label: "b",
+      record_count: 1,
+      share: 1.0,
+      chosen: [2],
+      rounded: [],
+      balances: [balance(7.0, 7.0)],
+    },
+  ]
+}
+
+test "a refusal is about the first bad record in the whole list, and uses no random numbers" {
+  cases = [case("a", 0.5, [1.0]), case("b", 0.0, [1.0]), case("a", 0.5, [F64.infinity()])]
+  expect draw_cases(cases, () => panic("it's too early")) fails Invalid.probability(1)
+}
+
+test "feature counts and overflow are judged across groups" {
+  expect draw_cases(
+    [case("a", 0.5, [1.0]), case("b", 0.5, [])],
+    () => 0.5,
+  ) fails Invalid.feature_count(1)
+  expect draw_cases(
+    [case("a", 0.5, [4e307]), case("b", 0.5, [4e307])],
+    () => 0.5,
+  ) fails Invalid.too_large(0)
+}
+
+type Parity = even | odd
+
+fn labels_of<Label: Key + Copy>(words: [Text], label_of: fn(Text) -> Label) -> List<Label> {
+  cube
+    .draw_by_groups(words, label_of, _ => 0.5, _ => [], () => 0.5).groups
+    .map(group => group.label)
+}
+
+test "a label can be anything that a map's key can" {
+  words: List<Text> = ["wasp", "ant", "worm", "bee"]
+  expect labels_of(words, word => word.size) == [4, 3]
+  expect labels_of(words, word => (word.size, Text(word[..1]))) == [(4, "w"), (3, "a"), (3, "b")]
+  expect labels_of(words, word => [Parity.even, :odd][word.size % 2]) == [:even, :odd]
+  expect labels_of(words, word => word.find('a')) == [1, 0, none]
+  expect labels_of(words, word => if word.size == 3 { "short" } else { "long" })
+    == ["long", "short"]
+}
