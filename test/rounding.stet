@@ -1,8 +1,10 @@
 // Checks that rounding the last few records never takes far longer than walking through all of
 // them, however many features there are.
 import random
+import ../src/pool { Pool }
 import ../src/population { Population }
-import ../src/walk { Walk }
+import ../src/walk { Leftover, Walk }
+import ../src/weight { Weight }
 
 // The kinds of population. They differ in which features free a record when they're given up.
 type Shape =
@@ -42,15 +44,36 @@ fn slowdown(population: Population, edit rng: random.Rng) -> F64 {
   (Clock.monotonic() - flown).float_seconds() / (flown - start).float_seconds()
 }
 
+// The same for a pool, whose groups have this many records each.
+fn pool_slowdown(population: Population, group_size: Size, edit rng: random.Rng) -> F64 {
+  leftovers = List.filled_by(population.size(), record => {
+    Leftover { record, weight: Weight(population.probabilities[record]) }
+  })
+
+  groups = leftovers.group_by(leftover => leftover.record / group_size).values()
+  start = Clock.monotonic()
+  var pool = Pool.fly(population, groups, chance => rng.chance(chance))
+  flown = Clock.monotonic()
+  pool.land(chance => rng.chance(chance))
+  (Clock.monotonic() - flown).float_seconds() / (flown - start).float_seconds()
+}
+
 // Returns the first slowdown that's within the limit, or else the last of a few tries, in case the
 // machine was busy.
-fn fair_slowdown(population: Population, limit: F64, edit rng: random.Rng) -> F64 {
+fn fair_slowdown(limit: F64, measure: fn() -> F64) -> F64 {
   for _ in 0..2 {
-    ratio = slowdown(population, edit rng)
+    ratio = measure()
     if ratio <= limit { return ratio }
   }
 
-  slowdown(population, edit rng)
+  measure()
+}
+
+fn is_fast_enough(title: Str, limit: F64, measure: fn() -> F64) -> Bool {
+  ratio = fair_slowdown(limit, measure)
+  verdict = if ratio <= limit { "fine" } else { "too slow" }
+  Console.print("{title}: {ratio.to_fixed(1)} times, {verdict}")
+  ratio <= limit
 }
 
 fn main() -> u8 {
@@ -60,10 +83,17 @@ fn main() -> u8 {
       // The slowdown may grow with the logarithm of the features, but not with their number.
       limit = 4.0 * F64(feature_count).log2()
       frame = made_up_population(shape, count, feature_count, edit rng)
-      ratio = fair_slowdown(frame, limit, edit rng)
-      verdict = if ratio <= limit { "fine" } else { "too slow" }
-      Console.print("{shape.name}: {count} × {feature_count}: {ratio.to_fixed(1)} times, {verdict}")
-      if ratio > limit { code = 1 }
+      title = "{shape.name}: {count} × {feature_count}"
+      if not is_fast_enough(title, limit, () => slowdown(frame, edit rng)) { code = 1 }
+
+      // A pool's landing holds up to three vectors for each one that its flight did.
+      for size in [1, 2, 5, count] {
+        is_fine = is_fast_enough("{title} in groups of {size}", 5.0 * limit, () => {
+          pool_slowdown(frame, size, edit rng)
+        })
+
+        if not is_fine { code = 1 }
+      }
     }
   }
 
