@@ -3,14 +3,17 @@
 
 pub module
 
-import math
 import ./src/balance
 import ./src/grouping { Grouping }
 import ./src/population { Population }
-import ./src/strata
+import ./src/positions { are_ascending_positions, positions_where }
+import ./src/report
+import ./src/strata { Outcome }
 import ./src/walk { Walk }
 
 pub type Balance = balance.Balance
+pub type Group<Label> = report.Group<Label>
+pub type GroupedSample<Label> = report.GroupedSample<Label>
 pub type Invalid = population.Invalid
 
 // Records are named by their positions in the population, in ascending order.
@@ -22,35 +25,6 @@ pub data Sample {
   rounded: List<Size>,
 
   // One for each feature, in order. It's empty if there were no records to take features from.
-  balances: List<Balance>,
-}
-
-// A sample that was drawn by groups.
-pub data GroupedSample<Label> {
-  chosen: List<Size>,
-
-  // As in a Sample, but there can be two per feature, however many groups there are.
-  rounded: List<Size>,
-
-  // The whole population's.
-  balances: List<Balance>,
-
-  // Every group, even one with nothing chosen, in order of first appearance.
-  groups: List<Group<Label>>,
-}
-
-// How one group came out. Its records are named by their positions in the whole population.
-pub data Group<Label> {
-  label: Label,
-  record_count: Size,
-
-  // The sum of its probabilities. That many of its records are chosen, rounded down or up.
-  share: F64,
-  chosen: List<Size>,
-
-  // The records that account for all of the group's own imbalance, whether or not they were chosen.
-  // There's at most one per feature, plus one.
-  rounded: List<Size>,
   balances: List<Balance>,
 }
 
@@ -185,73 +159,130 @@ pub fn draw_by_groups<T, Label: Key>(
   features_of: fn(T) -> List<F64>,
   uniform: fn() -> F64,
 ) -> GroupedSample<Label> fails Invalid | BadRandomNumber {
+  claim terminates
+  claim never panics except [scaled_below]
+
+  // A sample only comes from numbers that make sense.
+  claim if succeeds {
+    every record in records {
+      0.0 < probability_of(record) <= 1.0
+        and features_of(record).size == result.balances.size
+        and features_of(record).all(value => value.is_finite())
+    }
+  }
+
+  // A record is only blamed for a fault that it has.
+  claim if fails Invalid.probability(i) { not (0.0 < probability_of(records[i]) <= 1.0) }
+  claim if fails Invalid.feature_count(i) {
+    features_of(records[i]).size != features_of(records[0]).size
+  }
+
+  claim if fails Invalid.not_finite(i, feature) { not features_of(records[i])[feature].is_finite() }
+
+  // That's the first record with such a fault.
+  claim if fails Invalid.probability(i) | Invalid.feature_count(i) | Invalid.not_finite(i, _) {
+    every record in records[..i] {
+      0.0 < probability_of(record) <= 1.0
+        and features_of(record).size == features_of(records[0]).size
+        and features_of(record).all(value => value.is_finite())
+    }
+  }
+
+  // A feature is too large just when its magnitudes ÷ probabilities add up to over 1e308.
+  claim if succeeds {
+    every feature in 0..result.balances.size {
+      population.weighted_total(records, probability_of, features_of, feature) <= 1e308
+    }
+  }
+
+  claim if fails Invalid.too_large(feature) {
+    any last in 0..records.size {
+      population.weighted_total(records[..=last], probability_of, features_of, feature) > 1e308
+    }
+  }
+
+  // A sample has only real records, none of them twice, and all of those that are certain.
+  claim if succeeds { are_ascending_positions(result.chosen, records.size) }
+  claim if succeeds {
+    every i, record in records {
+      if probability_of(record) == 1.0 { result.chosen.has(i) }
+    }
+  }
+
+  // At most two records per feature are rounded. Those are real, different and uncertain.
+  claim if succeeds { result.rounded.size <= 2 * result.balances.size }
+  claim if succeeds { are_ascending_positions(result.rounded, records.size) }
+  claim if succeeds {
+    every i in result.rounded { probability_of(records[i]) < 1.0 }
+  }
+
+  // Each label is listed once, with its count of records.
+  claim if succeeds {
+    every record in records {
+      any group in result.groups { group.label == label_of(record) }
+    }
+  }
+
+  claim if succeeds { result.groups.all_distinct(group => group.label) }
+  claim if succeeds {
+    every group in result.groups {
+      0 < group.record_count == records.count(record => label_of(record) == group.label)
+    }
+  }
+
+  // A group's chosen records are just those of the sample that have its label.
+  claim if succeeds {
+    every group in result.groups {
+      are_ascending_positions(group.chosen, records.size) and every i, record in records {
+        group.chosen.has(i) == (result.chosen.has(i) and label_of(record) == group.label)
+      }
+    }
+  }
+
+  // A group rounds at most one record per feature, plus one. Those are its own, and uncertain.
+  claim if succeeds {
+    every group in result.groups {
+      group.rounded.size <= result.balances.size + 1
+        and are_ascending_positions(group.rounded, records.size)
+        and every i in group.rounded {
+          label_of(records[i]) == group.label and probability_of(records[i]) < 1.0
+        }
+    }
+  }
+
   frame = Population.of(records, probability_of, features_of)
-  draw_groups_from(frame, Grouping.of(records, label_of), uniform)
+  grouping = Grouping.of(records, label_of)
+  outcome = decide_groups(frame, grouping.group_of, grouping.groups.size, uniform)
+  report.describe_sample(frame, grouping.groups, outcome)
 }
 
-fn draw_groups_from<Label>(
+fn decide_groups(
   frame: Population,
-  take grouping: Grouping<Label>,
+  group_of: [Size],
+  group_count: Size,
   uniform: fn() -> F64,
-) -> GroupedSample<Label> fails BadRandomNumber {
+) -> Outcome fails BadRandomNumber {
+  proved require group_of.size == frame.size() and group_of.all(group => group < group_count)
+
+  claim if succeeds { result.fits(frame, group_count) }
+
   order = visiting_order(frame, uniform)
-  outcome = strata.decide(frame, grouping.group_of, grouping.groups.size, order, chance => {
-    happens(chance, uniform)
-  })
-
-  is_chosen = List.filled_by(frame.size(), i => frame.is_certain(i) or outcome.is_chosen[i])
-  var groups = List<Group<Label>>()
-  for group, (label, members) in take grouping.groups {
-    groups.push(report(frame, label, members, is_chosen, outcome.rounded_by_group[group]))
-  }
-
-  chosen = positions_where(frame.size(), record => is_chosen[record])
-  rounded = positions_where(frame.size(), record => outcome.rounded.has(record))
-  GroupedSample { chosen, rounded, balances: balance.measure(frame, chosen), groups }
-}
-
-fn report<Label>(
-  frame: Population,
-  take label: Label,
-  members: [Size],
-  is_chosen: [Bool],
-  rounded: [Size],
-) -> Group<Label> {
-  group = frame.subset(members)
-  Group {
-    label,
-    record_count: members.size,
-    share: math.exact_sum(group.probabilities),
-    chosen: members.filter(record => is_chosen[record]),
-    rounded: members.filter(record => rounded.has(record)),
-    balances: balance.measure(group, positions_where(members.size, i => is_chosen[members[i]])),
-  }
+  strata.decide(frame, group_of, group_count, order, chance => happens(chance, uniform))
 }
 
 // Returns the uncertain records in a random order. Any order gives the right probabilities. But in
 // a fixed one, some neighbours could never be chosen together.
 fn visiting_order(frame: Population, uniform: fn() -> F64) -> List<Size> fails BadRandomNumber {
+  claim if succeeds { result.all_distinct(record => record) }
+  claim if succeeds {
+    every record in result { record < frame.size() and not frame.is_certain(record) }
+  }
+
+  claim if succeeds { check_number never failed }
+
   var order = positions_where(frame.size(), record => not frame.is_certain(record))
   shuffle(edit order, uniform)
   order
-}
-
-spec fn are_ascending_positions(positions: [Size], count: Int) -> Bool {
-  every i, position in positions {
-    position < count and every j in 0..i { positions[j] < position }
-  }
-}
-
-fn positions_where(count: Size, matches: fn(Size) -> Bool) -> List<Size> {
-  claim are_ascending_positions(result, count)
-  claim every position in 0..count { result.has(position) == matches(position) }
-
-  var positions = List<Size>()
-  for position in 0..count {
-    if matches(position) { positions.push(position) }
-  }
-
-  positions
 }
 
 fn shuffle(edit order: [Size], uniform: fn() -> F64) fails BadRandomNumber {

@@ -14,6 +14,8 @@ pub data Balance {
 pub fn measure(population: Population, chosen: [Size]) -> List<Balance> {
   proved require every record in chosen { record < population.size() }
 
+  claim result.size == population.feature_count
+
   var totals = List.filled(population.feature_count, ExactSum.new())
   var estimates = List.filled(population.feature_count, ExactSum.new())
   var imbalances = List.filled(population.feature_count, ExactSum.new())

@@ -32,6 +32,24 @@ pub type Pool {
     member.record < @is_chosen.size and member.features.size == @feature_count
   }
 
+  claim every method {
+    @is_chosen.size == old @is_chosen.size and @feature_count == old @feature_count
+  }
+
+  // A record that has been decided never walks again.
+  claim every method {
+    every member in @members { (old self).has_member(member.record) }
+  }
+
+spec fn Pool.has_member(self, record: Int) -> Bool {
+  any member in @members { member.record == record }
+}
+
+pub spec fn Pool.undecided_count(self) -> Int { @members.size }
+
+// Whether there are as many links as the members need, given that each joins one or two of them.
+pub spec fn Pool.is_linked(self) -> Bool { @links.size <= @members.size <= 2 * @links.size }
+
 // Decides all but at most two records per feature, without changing any of the population's totals.
 // It takes in each group's leftovers, and leaves other records unchosen. `happens(chance)` has to
 // return true with that chance.
@@ -40,6 +58,24 @@ pub fn Pool.fly<E>(
   groups: [List<Leftover>],
   happens: fn(F64) -> Bool fails E,
 ) -> Pool fails E {
+  proved require every leftovers in groups {
+    every leftover in leftovers { leftover.record < population.size() }
+  }
+
+  claim terminates
+  claim if succeeds {
+    result.is_chosen.size == population.size() and result.is_linked()
+  }
+
+  claim if succeeds { result.undecided_count() <= 2 * population.feature_count }
+  claim if succeeds {
+    every record in result.undecided() {
+      any leftovers in groups {
+        any leftover in leftovers { leftover.record == record }
+      }
+    }
+  }
+
   var pool = Pool {
     is_chosen: List.filled(population.size(), false),
     feature_count: population.feature_count,
@@ -70,10 +106,19 @@ pub fn Pool.fly<E>(
 fn Pool.advance<E>(edit self, edit basis: Basis, happens: fn(F64) -> Bool fails E) fails E {
   require basis.dimension == @feature_count and basis.size() <= @links.size
 
+  claim basis.dimension == old basis.dimension
+  claim if succeeds { @is_linked() and @links.size == basis.size() }
+
   loop {
     decreases @members.size
 
-    @relink(position => if position < basis.size() { basis.remove(position) })
+    spec before = @links.size
+    for earlier, position in @relink() {
+      invariant basis.size() <= before - earlier
+
+      if position < basis.size() { basis.remove(position) }
+    }
+
     coefficients = @first_dependency(edit basis) else return
     _ = @step(coefficients, happens)
   }
@@ -82,6 +127,12 @@ fn Pool.advance<E>(edit self, edit basis: Basis, happens: fn(F64) -> Bool fails 
 // Adds links to the basis until one depends on the others, or there are none left.
 fn Pool.first_dependency(self, edit basis: Basis) -> List<F64>? {
   require basis.dimension == @feature_count and basis.size() <= @links.size
+
+  claim basis.dimension == old basis.dimension
+  claim match result {
+    none => basis.size() == @links.size
+    some(coefficients) => coefficients.size == basis.size() + 1 <= @links.size
+  }
 
   for link in @links[basis.size()..] {
     if basis.add(@effect(link)) is :dependent(coefficients) { return coefficients }
@@ -92,6 +143,11 @@ fn Pool.first_dependency(self, edit basis: Basis) -> List<F64>? {
 
 // Decides the remaining records, by giving up the features one at a time, from last to first.
 pub fn Pool.land<E>(edit self, happens: fn(F64) -> Bool fails E) fails E {
+  proved require @is_linked()
+
+  claim terminates
+  claim if succeeds { @undecided_count() == 0 }
+
   var kept = @prefixes()
   while not @members.is_empty() {
     decreases kept.dimension() + @members.size
@@ -109,14 +165,40 @@ fn Pool.prefixes(self) -> Prefixes {
 
 // Takes a step that changes no kept feature's total, or if there's none, gives up the last of them.
 fn Pool.step_or_relax<E>(edit self, edit kept: Prefixes, happens: fn(F64) -> Bool fails E) fails E {
-  require kept.size() == @links.size + @members.size
+  require kept.size() == @links.size + @members.size and @members.size > 0
+  proved require @is_linked()
+
+  claim if succeeds { kept.size() == @links.size + @members.size and @is_linked() }
+  claim if succeeds {
+    kept.dimension() + @members.size < (old kept).dimension() + old @members.size
+  }
+
+  // The first feature is given up with at most two records left, the second with four, and so on.
+  claim if kept.dimension() < (old kept).dimension() {
+    kept.dimension() == (old kept).dimension() - 1 and @members.size <= 2 * (old kept).dimension()
+  }
 
   coefficients = kept.first_dependency() else return kept.shorten()
   if coefficients.size > @links.size { return kept.shorten() }
 
-  for position in @step(coefficients, happens) { kept.remove(@links.size + position) }
-  @relink(position => kept.remove(position))
+  decided = @step(coefficients, happens)
+  for earlier, position in decided {
+    invariant kept.size() == @links.size + @members.size + decided.size - earlier
+
+    kept.remove(@links.size + position)
+  }
+
+  removed = @relink()
+  spec before = kept.size()
+  for earlier, position in removed {
+    invariant kept.size() == before - earlier
+
+    kept.remove(position)
+  }
+
   for position in kept.size() - @members.size..@links.size {
+    invariant kept.size() == position + @members.size
+
     kept.insert(position, List.filled(position, 0.0) + @direction([@links[position]], [1.0]))
   }
 }
@@ -127,31 +209,54 @@ fn Pool.has_partner(self, position: Size) -> Bool {
   0 < position < @members.size and @members[position - 1].group == @members[position].group
 }
 
-// Brings the links up to date with the members. It calls `on_removal` with the position of each
-// link that it removes, and puts new ones at the end.
-fn Pool.relink(edit self, on_removal: fn(Size)) {
-  var wanted = List<Link>()
+// Returns a link for each member that has a partner, and for each one that's alone in its group.
+fn Pool.wanted_links(self) -> List<Link> {
+  claim result.size <= @members.size <= 2 * result.size
+
+  var links = List<Link>()
   for i, member in @members {
+    invariant links.size <= i <= 2 * links.size + Int(@has_partner(i))
+
     if @has_partner(i) {
-      wanted.push(Link { record: member.record, partner: @members[i - 1].record })
+      links.push(Link { record: member.record, partner: @members[i - 1].record })
     } else if not @has_partner(i + 1) {
-      wanted.push(Link { record: member.record, partner: none })
+      links.push(Link { record: member.record, partner: none })
     }
   }
 
-  for position in reverse 0..@links.size {
-    if wanted.has(@links[position]) { continue }
+  links
+}
 
-    _ = @links.remove(position)
-    on_removal(position)
+// Brings the links up to date with the members. It puts new ones at the end, and returns the
+// positions that it removed old ones from, in turn.
+fn Pool.relink(edit self) -> List<Size> {
+  claim identical(@members, old @members) and @is_linked()
+  claim 0 <= old @links.size - result.size <= @links.size
+  claim every earlier, position in result { position < old @links.size - earlier }
+
+  var missing = @wanted_links(), removed = List<Size>()
+  spec wanted = missing.size
+  for position in reverse 0..@links.size {
+    invariant position <= @links.size and missing.size + @links.size - position == wanted
+    invariant @links.size == old @links.size - removed.size
+
+    if missing.find(@links[position]) is some(at) {
+      _ = missing.remove(at)
+    } else {
+      _ = @links.remove(position)
+      removed.push(position)
+    }
   }
 
-  for link in wanted { @links.push_unique(link) }
+  @links.append(missing)
+  removed
 }
 
 // Returns the rate at which each member's weight changes, given a coefficient for each link.
 fn Pool.direction(self, links: [Link], coefficients: [F64]) -> List<F64> {
   require links.size == coefficients.size
+
+  claim result.size == @members.size
 
   var rates = List.filled(@members.size, 0.0)
   for i, member in @members {
@@ -176,10 +281,22 @@ fn Pool.step<E>(edit self, coefficients: [F64], happens: fn(F64) -> Bool fails E
     fails E {
   require coefficients.size <= @links.size and @members.size > 0
 
+  claim identical(@links, old @links)
+  claim if succeeds {
+    result.size >= 1 and @members.size == old @members.size - result.size
+  }
+
+  claim if succeeds {
+    every earlier, position in result { position < old @members.size - earlier }
+  }
+
   direction = @direction(@links[..coefficients.size], coefficients)
   move = random_move(@members, member => member.weight, direction, happens)
   var decided = List<Size>()
   for i, rate in reverse direction {
+    invariant @members.size == old @members.size - decided.size and i <= @members.size
+    invariant i > move.stopper or decided.size >= 1
+
     is_at_limit = @members[i].weight.shift(move.distance * rate)
     if i == move.stopper or is_at_limit {
       member = @members.remove(i)

@@ -76,7 +76,7 @@ pub fn Triangle.add_dimension(edit self, take entries: List<F64>) {
 pub fn Triangle.first_dependency(self, dimension: Size) -> List<F64>? {
   claim match result {
     none => @size() <= dimension
-    some(coefficients) => 1 <= coefficients.size <= @size()
+    some(coefficients) => 1 <= coefficients.size <= min(@size(), dimension + 1)
   }
 
   for i, column in @columns {

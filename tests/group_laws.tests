@@ -1,5 +1,5 @@
 // The laws of a draw by groups, tested through the public interface alone.
-import cube { BadRandomNumber, Balance, GroupedSample }
+import cube { BadRandomNumber, Balance, GroupedSample, Invalid }
 import math
 import random
 import ../src/fixtures { Row, almost_one, any_labels, any_rows, row, tied_rows, vanishing_rows }
@@ -230,3 +230,37 @@ test "neighbouring groups aren't paired off with each other" {
   // Each of the six pairs is expected 1000 times, with a standard error of 29.
   expect counts.size == 6 and counts.all((_, count) => (count - 1000).abs() <= 116)
 }
+
+fn refusal_of(attempt: fn() fails Invalid | BadRandomNumber) -> Invalid? {
+  attempt() catch Invalid(refusal) { return refusal }
+  none
+}
+
+test "it refuses what the draw without groups does, before any label or random number" {
+  sound = row(0.5, [1.0, 1.0])
+  faulty = [
+    row(1.5, [1.0, 1.0]),
+    row(0.5, [1.0]),
+    row(1.0, [1.0, F64.nan()]),
+    row(0.5, [1.0, 6e307]),
+  ]
+  var rows = [copy sound] + List.filled_by(2, _ => (faulty[..] + [copy sound])[each(0..5)])
+  rows.push(faulty[each(0..4)])
+
+  expected = refusal_of(() => {
+    _ = cube.draw(rows, each_row => each_row.probability, each_row => each_row.features, () => 0.5)
+  })
+
+  expect expected is not none
+    and expected == refusal_of(() => {
+      _ = cube.draw_by_groups(
+        rows,
+        _ => too_early() > 0.5,
+        each_row => each_row.probability,
+        each_row => each_row.features,
+        too_early,
+      )
+    })
+}
+
+fn too_early() -> F64 { panic("the records haven't been accepted") }

@@ -23,7 +23,7 @@ fn expect_share(count: Int, draws: Int, share: F64) {
 
 test "no records give no groups" {
   expect draw_cases([], () => panic("nothing is left to chance"))
-    == GroupedSample { chosen: [], rounded: [], balances: [], groups: [] }
+    == GroupedSample<Text> { chosen: [], rounded: [], balances: [], groups: [] }
 }
 
 test "each group gets its share without any features" (seed: u32) {
