@@ -35,9 +35,7 @@ sample with a simple one, and `stet run demo/main.stet` builds and runs it.
 - **Features** are finite numbers, the same count for every record, **most important first**.
   - To fix the sample's size, make the probability the first feature. The size is then the sum of
     the probabilities, rounded up or down if that isn't whole.
-  - To fix each group's share, add a feature per group, which is the probability for its members and
-    0 for the rest. Put those before features such as value. If no record is in two groups, each
-    share is met like the size. If groups overlap, as regions and months do, some may be missed.
+  - To fix each group's share, [draw by groups](#drawing-by-groups).
   - Units don't matter, and features may repeat each other.
 - **Random numbers** are independent, uniform, at least 0 and below 1. A draw takes at most two per
   record, and the same records and numbers give the same sample.
@@ -58,6 +56,64 @@ you like the imbalance, since that changes the probabilities.
 that's `not_finite`, or one that's `too_large`, which means that its magnitudes ÷ probabilities add
 up to over 1e308. It fails with `cube.BadRandomNumber` for a random number that's out of range.
 
+## Drawing by groups
+To draw from each branch, district or other group (stratum), call `draw_by_groups`. It also takes a
+function that gives each record's label, which is anything that can be a map's key, such as text, a
+number or a pair. Records with equal labels form a group, wherever they stand in the list.
+
+```stet
+import random
+import stats/cube
+
+data Invoice { branch: Text, dollars: F64 }
+
+fn main() {
+  branches: List<Text> = ["Leeds", "York", "Hull"]
+  invoices = List.filled_by(1000, i => Invoice { branch: branches[i % 3], dollars: F64(100 + i) })
+  var rng = random.new(Random.bytes(8).load_le64(0))
+
+  sample = cube.draw_by_groups(
+    invoices,
+    invoice => invoice.branch,  // Each record's label.
+    _ => 0.1,
+    invoice => [0.1, invoice.dollars],  // The probability comes first, to fix the whole size too.
+    () => rng.float(),
+  )
+
+  Console.print("Chose {sample.chosen.size} invoices, off by {sample.balances[1].imbalance}")
+  for group in sample.groups {
+    off_by = group.balances[1].imbalance
+    Console.print("{group.label}: {group.chosen.size} of {group.record_count}, off by {off_by}")
+  }
+}
+```
+That picks exactly 100 invoices, with 33 or 34 from each branch. `stet run demo/groups.stet` runs it.
+
+- **Each group gets its share,** which is the sum of its probabilities, rounded down or up if that
+  isn't whole. This needs no feature, and is never given up. Certain records count towards it.
+- **Each group's own totals are reproduced,** however small they are, apart from its rounded
+  records. It has at most one per feature, plus one, and any of them can move any of its totals.
+- **The groups' errors cancel.** However many groups there are, the population's totals are
+  reproduced apart from at most two records per feature. At most two of those move the first
+  feature's total, four the second's, and so on.
+
+The probabilities, features, random numbers and failures are as for `draw`. Each of your functions
+of a record is called once per record. The result has `chosen`, `rounded` and `balances` for the
+whole population, and `groups`, which lists every group in order of first appearance:
+
+| Field | What it holds |
+|-|-|
+| `label` | The group's label. |
+| `record_count` | How many records it has. |
+| `share` | The sum of their probabilities. |
+| `chosen` | The positions of its chosen records in your whole list, in ascending order. |
+| `rounded` | The same for its rounded records, which may or may not be chosen. |
+| `balances` | Its own `total`, `estimate` and `imbalance` for each feature. |
+
+A record is in just one group. To cross two groupings, such as region and month, use a pair as the
+label, which fixes the share of each combination. Or label by one, and add a feature for each value
+of the other, which is the probability for its members and 0 for the rest. Those may be missed.
+
 ## Accuracy and speed
 Only a stated probability of exactly 1 makes a record certain. After a step of the walk, a
 probability within 1e-12 of 1 counts as 1, and one that has fallen to 1e-12 of its stated or
@@ -72,21 +128,34 @@ can be off by that much for each record in the population. Among a few records, 
 Floating-point error in a total is normally under 1e-10 of the feature's total magnitude. It can be
 more in a freak draw that gives very rare records huge weights. But its average over all draws is
 under 1e-11, so an error of 1e-5, say, comes in at most one draw in a million. It can also put a
-fixed size off by one, which for a million records had a chance of about 1e-9.
+fixed size off by one, which for a million records had a chance of about 1e-9. A group's share is
+kept in the same way, and can be missed as rarely.
 
 For n records and p features, let k be the smaller of the two. Time grows as n·p·k, plus at most
 k²·p·log p for the rounding, and memory as n·p, plus k²·log p. On one core, a million records took
 0.7 s with 3 features and 2 s with 10, and 100 records took 0.5 s with 4,000. Many of both is slow:
-10,000 records in 1,000 groups took over a minute.
+2,000 records with 1,000 features took 10 s.
+
+By groups, time and memory are still linear in the records, however many groups there are. With 3
+features, a million records took 0.7 s in one group, 1.4 s in 100,000 and 3.4 s in a group each.
+With hundreds of features, most of the time goes on the rounding, and a draw took 2 to 8 times as
+long as one without groups.
 
 ## What's proved
 These are proved for any probabilities, features and random numbers, by the claims in cube.stet and
-src/walk.stet. They assume that your functions return, and that a record's numbers depend only on
-the record.
+src/. They assume that your functions return, and that a record's numbers and label depend only on
+the record. They cover both draws, except where they say otherwise.
 - A sample has only real records, in ascending order, none of them twice, and every one whose
   probability is 1.
 - `rounded` has only real records whose probability is below 1, in ascending order, none of them
-  twice, and at most one per feature. That they explain the imbalance is only tested.
+  twice, and at most one per feature, or two by groups. That they explain the imbalance is only
+  tested.
+- By groups, no more than two records are undecided when the population's first feature is given
+  up, four for the second, and so on.
+- Each label is listed once, with its true count of records. A group's `chosen` has just the
+  sample's records with that label. Its `rounded` has only its own records whose probability is
+  below 1, and at most one per feature, plus one. Both ascend. That's proved for labels that are
+  whole numbers. Other labels, the groups' order, and their `share` and `balances` are only tested.
 - No sample is drawn if a probability is out of range, a feature isn't finite, the feature counts
   differ or a feature is too large. Records are only refused for one of those faults, which they
   really have.
@@ -94,10 +163,11 @@ the record.
   Whether `too_large` comes before or after another fault is only tested.
 - Refused records use no random numbers, a random number that's out of range never leads to a
   sample, and a `BadRandomNumber` holds one that's out of range. These cover the one function that
-  takes and checks the numbers. That none gets around its check is only tested.
+  takes and checks the numbers. That none gets around its check is only tested. By groups, only
+  the rule about `BadRandomNumber` is proved, and the rest is tested.
 - The random numbers that make the walk take a step are a share of their range that's within 1e-15
   of the step's chance. Working out that chance is only tested.
-- With n records and p features, the walk holds at most p + 1 records at a time. It looks for a
+- With n records and p features, `draw`'s walk holds at most p + 1 records at a time. It looks for a
   direction among them at most 2n times, and at most 2p more for the rounding. The time that this
   and the rest of a draw take is only tested.
 - A draw always ends. It never panics, apart from one check at run time, that a random position is
@@ -107,18 +177,22 @@ the record.
 - **Each record is chosen with its probability.** On small populations, the tests find exactly which
   random numbers lead `draw` to each sample, and add up their shares. Those agree to ten digits,
   give or take 2^-53 per record. The walk by itself, given exact chances, agrees to ten digits for
-  probabilities down to 1e-250. The tests also compare each whole sample's chance with a plain
-  version's, and count real draws.
+  probabilities down to 1e-250. The tests also count real draws, and without groups, compare each
+  whole sample's chance with a plain version's.
 - **Totals are reproduced apart from the rounding,** to within the floating-point error above, and
   features are given up in order. The tests include ties, outliers, features that nearly repeat each
   other or add up to nothing, units from 1e-150 to 1e150, and every outcome of small populations.
-- A fixed size is met, and so are the shares of groups that don't overlap.
+- **Each group gets its share,** and a fixed size is met, with or without groups. Over every outcome
+  of small populations, the chance that a group misses its share is under 1e-11.
+- Each group's own totals are reproduced apart from its rounding, even beside far larger values.
 - The reported totals, estimates and imbalances are right.
 - Every order of visiting the records is equally likely, so listing them differently changes no
-  sample's chance. A feature's units don't matter either.
+  sample's chance. Nor do a feature's units or the labels' spelling.
 - Certain records use no random numbers, and don't affect which others are chosen. A draw takes at
   most two numbers for each uncertain record.
 - A bad random number is refused at once, and good ones always give a sample.
 - Time grows linearly up to a million records, with even, uneven and certain probabilities,
-  and with dense features, sparse groups, repeated features and outliers.
+  and with dense features, sparse groups, repeated features and outliers. By groups, it does so for
+  one group, groups of ten and a group per record.
 - The rounding takes at most 4·log₂ p times as long as the walk before it, for up to 10,000 features.
+  By groups, it takes at most 20·log₂ p times as long as the walk that cancels the groups' errors.
