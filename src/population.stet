@@ -72,6 +72,7 @@ pub fn Population.of<T>(
 
   var probabilities = List<F64>(), values = List<F64>(), weighted_totals = List<F64>()
   for index, record in records {
+    // The running totals are the ones that the claims describe, for the records so far.
     invariant every i, total in weighted_totals {
       identical(total, weighted_total(records[..index], probability_of, features_of, i))
         and 0.0 <= total <= largest_total
