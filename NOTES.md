@@ -1,10 +1,14 @@
 # Notes
 
 ## Open questions
-None.
+- **Should a limit that's less than generous ever be accepted?** The ticket leaves that open, and
+  today none is. Failing only the samples that miss a limit would bias the rest, against rule 1, so
+  a limit is judged by the worst that the rounding could do. That turns away some limits that every
+  sample would have met, such as 0 on a fixed size. A sharper test could accept more of them.
 
 ## Rules that must always hold
-1. Each record is chosen with the probability that I gave it.
+1. Each record is chosen with the probability that I gave it. That's so of the samples that I get
+   within limits too, so whether a draw fails for a limit never depends on the random numbers.
 2. The chosen records, weighted by inverse probability, add up to my population's totals, apart from
    the rounding of at most one record per feature. By groups it's at most two per feature, however
    many groups there are.
@@ -21,8 +25,13 @@ None.
    never given up.
 9. Each group's own totals are reproduced, however small they are, apart from the rounding of at
    most one of its records per feature, plus one.
+10. A sample that I'm given is never further off than my limits.
+11. If all my limits are generous, I get the same sample as without them, from the same random
+    numbers. A generous limit is at least the sum of the uncertain records' largest magnitudes ÷
+    probabilities: one for the first feature, two for the second, and so on, or twice as many by
+    groups.
 
-Rules 1 to 4, 8 and 9 hold up to floating-point error. That includes an error of up to 1e-16 in a
+Rules 1 to 4 and 8 to 10 hold up to floating-point error. That includes an error of up to 1e-16 in a
 probability, for each record in the population.
 
 ## Other rules
@@ -33,4 +42,7 @@ probability, for each record in the population.
 - If several records are bad, the refusal is about the first of them in the whole list. A feature
   that's too large counts as a fault of the record that takes its sum over the limit.
 - A refused population uses none of the caller's random numbers, and nor does a certain record.
-- No label is asked for until every record has been accepted.
+- No label is asked for until every record and every limit has been accepted.
+- A bad limit is refused before one that's too tight, wherever they stand in the list.
+- A limit of −0 counts as 0. Infinity is a bad limit if it has no feature to match. With no records,
+  a limit that's negative or not a number is still refused.
