@@ -1,0 +1,72 @@
+// Decides whether a draw can keep to its caller's limits on the imbalance.
+//
+// That's settled from the records alone, by the worst that the rounding could do. Failing only the
+// samples that miss a limit would bias the ones that are left.
+import math
+import sorted
+import ./population { Population }
+import ./positions { positions_where }
+
+// A limit may fall short of the worst imbalance by this share of it, since a caller who works that
+// out will round it differently.
+const shortfall_tolerance = 1e-12
+
+// A limit that's negative, isn't a number or has no feature to match. Positions start at 0.
+pub data BadLimit { position: Size }
+
+BadLimit is Shown {
+  fn text(self) -> Text {
+    "limit {@position} has to be a number that's at least 0, with a feature to match"
+  }
+}
+
+// A limit that the rounding might break.
+pub data LimitTooTight {
+  feature: Size,
+  limit: F64,
+
+  // The uncertain record with the largest magnitude ÷ probability in that feature, or the first of
+  // any that tie.
+  record: Size,
+}
+
+LimitTooTight is Shown {
+  fn text(self) -> Text {
+    "feature {@feature} can't be kept within {@limit}: raise the probability of record {@record}"
+  }
+}
+
+// Accepts limits that every sample will keep to, given that `rounded_per_feature` records can move
+// the first feature's total, twice as many the second's, and so on.
+pub fn check(population: Population, limits: [F64], rounded_per_feature: Size)
+    fails BadLimit | LimitTooTight {
+  for position, limit in limits {
+    has_feature = position < population.feature_count or population.size() == 0
+    if not (limit >= 0.0 and has_feature) { fail BadLimit { position } }
+  }
+
+  uncertain = positions_where(population.size(), record => not population.is_certain(record))
+  if uncertain.is_empty() { return }
+
+  for feature, limit in limits {
+    if limit == F64.infinity() { continue }
+
+    swings = uncertain.map(record => swing(population, record, feature))
+    worst = sum_of_largest(swings, rounded_per_feature * (feature + 1))
+    if limit < (1.0 - shortfall_tolerance) * worst {
+      widest = swings.find_max_by(one => one) else panic("there's an uncertain record")
+      fail LimitTooTight { feature, limit, record: uncertain[widest] }
+    }
+  }
+}
+
+// The most that rounding a record can move a feature's total.
+fn swing(population: Population, record: Size, feature: Size) -> F64 {
+  require record < population.size() and feature < population.feature_count
+
+  population.features(record)[feature].abs() / population.probabilities[record]
+}
+
+fn sum_of_largest(values: [F64], count: Size) -> F64 {
+  math.exact_sum(sorted.smallest(values, count, (a, b) => a > b))
+}

@@ -1,0 +1,72 @@
+import ./fixtures { Row, population_of, row }
+
+const unlimited = F64.infinity()
+
+fn too_tight(rows: [Row], limits: [F64], rounded_per_feature: Size = 1) -> LimitTooTight? {
+  check(population_of(rows), limits, rounded_per_feature) catch LimitTooTight(e) { return e }
+  none
+}
+
+test "a limit has to cover the largest swing, or two for the second feature, or twice as many" {
+  // The swings are 4, 32, 1, 16, 2 and 8.
+  rows = [(0.5, 2.0), (0.25, -8.0), (0.5, 0.5), (0.75, 12.0), (0.5, -1.0), (0.5, 4.0)].map(
+    ((probability, value)) => row(probability, List.filled(4, value))
+  )
+
+  (per_feature, feature) = (each(1, 2), each(0..4))
+  worst = [[32.0, 48.0, 56.0, 60.0], [48.0, 60.0, 63.0, 63.0]][per_feature - 1][feature]
+  earlier = List.filled(feature, unlimited)
+  expect too_tight(rows, earlier + [worst], per_feature) is none
+  expect too_tight(rows, earlier + [worst - 1e-9], per_feature)
+    == LimitTooTight { feature, limit: worst - 1e-9, record: 1 }
+}
+
+test "a limit isn't too tight just because its caller rounded the sum differently" {
+  rows = [0.7, 0.2, 0.1].map(value => row(0.5, [0.0, 0.0, value / 2.0]))
+  expect 0.7 + 0.2 + 0.1 < math.exact_sum([0.7, 0.2, 0.1])
+  expect too_tight(rows, [0.0, 0.0, 0.7 + 0.2 + 0.1]) is none
+}
+
+test "the first uncertain record with the widest swing in that feature is named" {
+  rows = [
+    row(1.0, [0.0, 900.0]),
+    row(0.9, [50.0, 7.0]),
+    row(0.25, [0.0, -2.0]),
+    row(0.5, [0.0, 4.0]),
+  ]
+
+  expect too_tight(rows, [unlimited, 1.0]) == LimitTooTight { feature: 1, limit: 1.0, record: 2 }
+  expect too_tight(rows, [2.0, 1.0]) == LimitTooTight { feature: 0, limit: 2.0, record: 1 }
+}
+
+test "a limit of 0 is accepted just when no uncertain record has any of the feature" {
+  zero = each(0.0, -0.0)
+  rows = [row(1.0, [5.0, 5.0]), row(0.5, [0.0, F64.from_bits(1)])]
+  expect too_tight(rows, [zero]) is none and too_tight(rows[..1], [zero, zero]) is none
+  expect too_tight(rows, [zero, zero]) == LimitTooTight { feature: 1, limit: 0.0, record: 1 }
+}
+
+test "the largest features that are allowed don't overflow" {
+  rows = List.filled(2, row(0.5, [1e308 / 4.0]))
+  expect too_tight(rows, [1e308], 2) is none and too_tight(rows, [0.9e308], 2) is not none
+}
+
+test "the first bad limit is refused, even after one that's too tight" {
+  bad = each(-1.0, -F64.from_bits(1), -unlimited, F64.nan())
+  population = population_of([row(0.5, [1.0, 1.0, 1.0])])
+  expect check(population, [0.0, bad, bad, 9.0], 1) fails BadLimit { position: 1 }
+  expect check(population, [0.0, 9.0, 9.0, 9.0, bad], 1) fails BadLimit { position: 3 }
+}
+
+test "a limit needs a feature to match, unless there are no records" {
+  limit = each(0.0, 9.0, unlimited)
+  expect check(population_of([row(1.0, [])]), [limit], 1) fails BadLimit { position: 0 }
+  expect check(population_of([]), [limit, limit], 1) succeeds
+  expect check(population_of([]), [limit, -1.0], 1) fails BadLimit { position: 1 }
+}
+
+expect "{BadLimit { position: 2 }}"
+  == "limit 2 has to be a number that's at least 0, with a feature to match"
+
+expect "{LimitTooTight { feature: 1, limit: 2.5, record: 7 }}"
+  == "feature 1 can't be kept within 2.5: raise the probability of record 7"
