@@ -5,16 +5,19 @@ pub module
 
 import ./src/balance
 import ./src/grouping { Grouping }
+import ./src/limits { check_limits }
 import ./src/population { Population }
 import ./src/positions { are_ascending_positions, positions_where }
 import ./src/report
 import ./src/strata { Outcome }
 import ./src/walk { Walk }
 
+pub type BadLimit = limits.BadLimit
 pub type Balance = balance.Balance
 pub type Group<Label> = report.Group<Label>
 pub type GroupedSample<Label> = report.GroupedSample<Label>
 pub type Invalid = population.Invalid
+pub type LimitTooTight = limits.LimitTooTight
 
 // Records are named by their positions in the population, in ascending order.
 pub data Sample {
@@ -115,6 +118,26 @@ pub fn draw<T>(
   }
 
   draw_from(Population.of(records, probability_of, features_of), uniform)
+}
+
+// Draws the sample that `draw` would, but only if no sample could be further off than `limits`.
+//
+// Those are the largest imbalances that are acceptable, in the features' order and units. Infinity
+// means no limit, and features past the end of the list have none.
+//
+// A limit is too tight if it's under the sum of the uncertain records' largest magnitudes ÷
+// probabilities: the largest one for the first feature, the largest two for the second, and so on.
+// That's decided before `uniform` is called, so trying again won't help.
+pub fn draw_within<T>(
+  records: [T],
+  probability_of: fn(T) -> F64,
+  features_of: fn(T) -> List<F64>,
+  limits: [F64],
+  uniform: fn() -> F64,
+) -> Sample fails Invalid | BadLimit | LimitTooTight | BadRandomNumber {
+  frame = Population.of(records, probability_of, features_of)
+  check_limits(frame, limits, rounded_per_feature: 1)
+  draw_from(frame, uniform)
 }
 
 fn draw_from(frame: Population, uniform: fn() -> F64) -> Sample fails BadRandomNumber {

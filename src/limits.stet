@@ -38,7 +38,7 @@ LimitTooTight is Shown {
 
 // Accepts limits that every sample will keep to, given that `rounded_per_feature` records can move
 // the first feature's total, twice as many the second's, and so on.
-pub fn check(population: Population, limits: [F64], rounded_per_feature: Size)
+pub fn check_limits(population: Population, limits: [F64], rounded_per_feature: Size)
     fails BadLimit | LimitTooTight {
   for position, limit in limits {
     has_feature = position < population.feature_count or population.size() == 0

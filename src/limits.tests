@@ -3,7 +3,7 @@ import ./fixtures { Row, population_of, row }
 const unlimited = F64.infinity()
 
 fn too_tight(rows: [Row], limits: [F64], rounded_per_feature: Size = 1) -> LimitTooTight? {
-  check(population_of(rows), limits, rounded_per_feature) catch LimitTooTight(e) { return e }
+  check_limits(population_of(rows), limits, rounded_per_feature) catch LimitTooTight(e) { return e }
   none
 }
 
@@ -54,15 +54,15 @@ test "the largest features that are allowed don't overflow" {
 test "the first bad limit is refused, even after one that's too tight" {
   bad = each(-1.0, -F64.from_bits(1), -unlimited, F64.nan())
   population = population_of([row(0.5, [1.0, 1.0, 1.0])])
-  expect check(population, [0.0, bad, bad, 9.0], 1) fails BadLimit { position: 1 }
-  expect check(population, [0.0, 9.0, 9.0, 9.0, bad], 1) fails BadLimit { position: 3 }
+  expect check_limits(population, [0.0, bad, bad, 9.0], 1) fails BadLimit { position: 1 }
+  expect check_limits(population, [0.0, 9.0, 9.0, 9.0, bad], 1) fails BadLimit { position: 3 }
 }
 
 test "a limit needs a feature to match, unless there are no records" {
   limit = each(0.0, 9.0, unlimited)
-  expect check(population_of([row(1.0, [])]), [limit], 1) fails BadLimit { position: 0 }
-  expect check(population_of([]), [limit, limit], 1) succeeds
-  expect check(population_of([]), [limit, -1.0], 1) fails BadLimit { position: 1 }
+  expect check_limits(population_of([row(1.0, [])]), [limit], 1) fails BadLimit { position: 0 }
+  expect check_limits(population_of([]), [limit, limit], 1) succeeds
+  expect check_limits(population_of([]), [limit, -1.0], 1) fails BadLimit { position: 1 }
 }
 
 expect "{BadLimit { position: 2 }}"

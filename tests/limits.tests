@@ -1,0 +1,80 @@
+// Examples of drawing within limits, through the public interface alone.
+import cube { BadLimit, Balance, Invalid, LimitTooTight, Sample }
+import random
+import ../src/fixtures { Row, row }
+
+const unlimited = F64.infinity()
+
+fn draw_rows(rows: [Row], limits: [F64], uniform: fn() -> F64) -> Sample {
+  cube.draw_within(rows, one => one.probability, one => one.features, limits, uniform)
+}
+
+fn too_early() -> F64 { panic("a refusal uses no random numbers") }
+
+fn too_tight(rows: [Row], limits: [F64]) -> LimitTooTight? {
+  _ = draw_rows(rows, limits, too_early) catch LimitTooTight(refusal) { return refusal }
+  none
+}
+
+fn three_tens(feature_count: Size) -> List<Row> {
+  List.filled(3, row(0.5, List.filled(feature_count, 10.0)))
+}
+
+test "a generous limit gives the sample that no limit does" (seed: u32) {
+  var rng = random.new(seed), same_rng = random.new(seed)
+  rows = three_tens(1)
+  sample = draw_rows(rows, [20.0], () => rng.float())
+  expect sample.chosen.size == 1 or sample.chosen.size == 2
+  expect sample.balances[0].total == 30.0 and sample.balances[0].imbalance.abs() == 10.0
+  expect sample
+    == cube.draw(rows, one => one.probability, one => one.features, () => same_rng.float())
+}
+
+test "a limit that no sample meets is too tight" {
+  expect too_tight(three_tens(1), [9.0]) == LimitTooTight { feature: 0, limit: 9.0, record: 0 }
+}
+
+fn beside_a_certain_million() -> List<Row> { [row(1.0, [1e6]), row(0.5, [2.0]), row(0.5, [-6.0])] }
+
+test "a certain record doesn't count against a limit, and isn't named" (seed: u32) {
+  var rng = random.new(seed)
+  sample = draw_rows(beside_a_certain_million(), [12.0], () => rng.float())
+  expect sample.chosen.has(0) and [4.0, 8.0].has(sample.balances[0].imbalance.abs())
+  expect too_tight(beside_a_certain_million(), [3.0])
+    == LimitTooTight { feature: 0, limit: 3.0, record: 2 }
+}
+
+// The samples that are off by only 4 have both uncertain records, or neither.
+test "a limit that only some samples meet is too tight, whatever the random numbers" {
+  expect too_tight(beside_a_certain_million(), [5.0])
+    == LimitTooTight { feature: 0, limit: 5.0, record: 2 }
+}
+
+test "the most important feature whose limit is too tight is named" {
+  expect too_tight(three_tens(3), [unlimited, 5.0, 5.0])
+    == LimitTooTight { feature: 1, limit: 5.0, record: 0 }
+}
+
+test "features past the end of the list have no limit" (seed: u32) {
+  var rng = random.new(seed)
+  for count in [3, 1, 0] {
+    expect draw_rows(three_tens(3), [20.0, 40.0, 60.0][..count], () => rng.float()) succeeds
+  }
+}
+
+test "a limit of 0 is met if nothing is left to chance" {
+  sample = draw_rows([row(1.0, [5.0]), row(1.0, [7.0])], [0.0], too_early)
+  expect sample.chosen == [0, 1]
+  expect sample.balances == [Balance { total: 12.0, estimate: 12.0, imbalance: 0.0 }]
+  expect draw_rows([], [0.0, 0.0], too_early) == Sample { chosen: [], rounded: [], balances: [] }
+}
+
+test "a bad limit is refused after any bad record, and before any random number is used" {
+  cases: List<(List<F64>, Size)> = [([-1.0], 0), ([F64.nan()], 0), ([20.0, 20.0], 1)]
+  (limits, position) = cases[each(0..3)]
+  var rows = three_tens(1)
+  expect draw_rows(rows, limits, too_early) fails BadLimit(refusal) and refusal.position == position
+
+  rows[1].probability = 0.0
+  expect draw_rows(rows, limits, too_early) fails Invalid.probability(1)
+}
