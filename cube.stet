@@ -279,6 +279,25 @@ pub fn draw_by_groups<T, Label: Key>(
   report.describe_sample(frame, grouping.groups, outcome)
 }
 
+// Draws the sample that `draw_by_groups` would, but only if no sample could be further off than
+// `limits`. Those are as for `draw_within`, and are on the whole population's totals. By groups, a
+// limit has to cover twice as many records: two for the first feature, four for the second, and so
+// on.
+pub fn draw_by_groups_within<T, Label: Key>(
+  records: [T],
+  label_of: fn(T) -> Label,
+  probability_of: fn(T) -> F64,
+  features_of: fn(T) -> List<F64>,
+  limits: [F64],
+  uniform: fn() -> F64,
+) -> GroupedSample<Label> fails Invalid | BadLimit | LimitTooTight | BadRandomNumber {
+  frame = Population.of(records, probability_of, features_of)
+  check_limits(frame, limits, rounded_per_feature: 2)
+  grouping = Grouping.of(records, label_of)
+  outcome = decide_groups(frame, grouping.group_of, grouping.groups.size, uniform)
+  report.describe_sample(frame, grouping.groups, outcome)
+}
+
 fn decide_groups(
   frame: Population,
   group_of: [Size],

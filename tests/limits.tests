@@ -1,5 +1,5 @@
 // Examples of drawing within limits, through the public interface alone.
-import cube { BadLimit, Balance, Invalid, LimitTooTight, Sample }
+import cube { BadLimit, Balance, GroupedSample, Invalid, LimitTooTight, Sample }
 import random
 import ../src/fixtures { Row, row }
 
@@ -9,7 +9,7 @@ fn draw_rows(rows: [Row], limits: [F64], uniform: fn() -> F64) -> Sample {
   cube.draw_within(rows, one => one.probability, one => one.features, limits, uniform)
 }
 
-fn too_early() -> F64 { panic("a refusal uses no random numbers") }
+fn too_early() -> F64 { panic("it's too early") }
 
 fn too_tight(rows: [Row], limits: [F64]) -> LimitTooTight? {
   _ = draw_rows(rows, limits, too_early) catch LimitTooTight(refusal) { return refusal }
@@ -77,4 +77,57 @@ test "a bad limit is refused after any bad record, and before any random number 
 
   rows[1].probability = 0.0
   expect draw_rows(rows, limits, too_early) fails Invalid.probability(1)
+}
+
+// Each pair of rows is a group.
+fn draw_pairs(rows: [Row], limits: [F64], uniform: fn() -> F64) -> GroupedSample<Int> {
+  cube.draw_by_groups_within(
+    List.filled_by(rows.size, i => i),
+    i => i / 2,
+    i => rows[i].probability,
+    i => rows[i].features,
+    limits,
+    uniform,
+  )
+}
+
+fn ones_and_threes() -> List<Row> { List.filled_by(2002, i => row(0.5, [[1.0, 3.0][i % 2]])) }
+
+test "by groups, a generous limit doesn't grow with their number" {
+  var rng = random.new(each(1..=5))
+  sample = draw_pairs(ones_and_threes(), [12.0], () => rng.float())
+  expect sample.groups.size == 1001 and sample.groups.all(group => group.chosen.size == 1)
+  expect sample.balances[0].total == 4004.0 and sample.balances[0].imbalance.abs() == 2.0
+}
+
+test "by groups, a limit that's too tight names a record by its place in the whole list" {
+  expect draw_pairs(ones_and_threes(), [1.0], too_early) fails LimitTooTight(refusal)
+    and refusal == LimitTooTight { feature: 0, limit: 1.0, record: 1 }
+}
+
+test "by groups too, a limit of 0 is met if nothing is left to chance" {
+  expect draw_pairs([row(1.0, [5.0]), row(1.0, [7.0])], [0.0], too_early).chosen == [0, 1]
+  expect draw_pairs([], [0.0, 0.0], too_early)
+    == GroupedSample<Int> { chosen: [], rounded: [], balances: [], groups: [] }
+}
+
+fn draw_unlabelled(rows: [Row], limits: [F64]) {
+  _ = cube.draw_by_groups_within(
+    rows,
+    _ => too_early() > 0.5,
+    one => one.probability,
+    one => one.features,
+    limits,
+    too_early,
+  )
+}
+
+test "by groups, records and limits are refused before any label or random number" {
+  var rows = three_tens(1)
+  expect draw_unlabelled(rows, [each(-1.0, F64.nan())]) fails BadLimit { position: 0 }
+  expect draw_unlabelled(rows, [20.0, 20.0]) fails BadLimit { position: 1 }
+  expect draw_unlabelled(rows, [9.0]) fails LimitTooTight { feature: 0, record: 0, .. }
+
+  rows[1].probability = 0.0
+  expect draw_unlabelled(rows, [-1.0]) fails Invalid.probability(1)
 }
