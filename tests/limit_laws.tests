@@ -1,0 +1,223 @@
+// The laws of a draw within limits, with and without groups, through the public interface alone.
+import cube { LimitTooTight, Sample }
+import math
+import random
+import ../src/fixtures { Row, any_labels, any_rows, row, tied_rows, vanishing_rows }
+
+type FeatureCount = Int where 0 <= it <= 6
+
+const unlimited = F64.infinity()
+
+// The rows have labels if they're drawn by groups.
+data Plan { rows: List<Row>, labels: List<Int>? }
+
+fn any_plan(edit rng: random.Rng, count: Size, feature_count: Size, is_grouped: Bool) -> Plan {
+  var rows = if rng.chance(0.25) {
+    vanishing_rows(edit rng, count, feature_count)
+  } else {
+    any_rows(edit rng, count, feature_count)
+  }
+
+  for certain in any_rows(edit rng, rng.between(1, 5), feature_count) {
+    rows.insert(rng.between(0, rows.size), row(1.0, certain.features))
+  }
+
+  Plan { labels: if is_grouped { any_labels(edit rng, rows.size) } else { none }, rows }
+}
+
+fn Plan.positions(self) -> List<Size> { List.filled_by(@rows.size, i => Size(i)) }
+
+fn Plan.draw(self, limits: [F64], uniform: fn() -> F64) -> Sample {
+  labels = @labels else return cube.draw_within(
+    @rows,
+    one => one.probability,
+    one => one.features,
+    limits,
+    uniform,
+  )
+
+  sample = cube.draw_by_groups_within(
+    @positions(),
+    i => labels[i],
+    i => @rows[i].probability,
+    i => @rows[i].features,
+    limits,
+    uniform,
+  )
+
+  Sample { chosen: sample.chosen, rounded: sample.rounded, balances: sample.balances }
+}
+
+fn Plan.weighted(self, record: Size, feature: Size) -> F64 {
+  @rows[record].features[feature] / @rows[record].probability
+}
+
+// Returns the uncertain records by descending magnitude ÷ probability, with ties in list order.
+fn Plan.ranked(self, feature: Size) -> List<Size> {
+  uncertain = @positions().filter(record => @rows[record].probability < 1.0)
+  uncertain.sorted_by(record => -@weighted(record, feature).abs())
+}
+
+// Returns each feature's smallest generous limit, worked out plainly from the ticket's words.
+fn Plan.generous_limits(self) -> List<F64> {
+  List.filled_by(@rows[0].features.size, feature => {
+    count = if @labels is none { feature + 1 } else { 2 * (feature + 1) }
+    @ranked(feature).first_items(count).sum(record => @weighted(record, feature).abs())
+  })
+}
+
+// Returns limits that are on, near or far from the generous ones, and may leave the last few out.
+fn Plan.any_limits(self, edit rng: random.Rng) -> List<F64> {
+  generous = @generous_limits()
+  generous[..rng.between(0, generous.size)].map(limit => {
+    [0.0, limit * rng.float(), limit * (1.0 - 1e-11), limit, limit, unlimited][rng.below(6)]
+  })
+}
+
+test "generous limits give the same sample from the same random numbers" (
+  seed: u32,
+  count: u8,
+  feature_count: FeatureCount,
+) {
+  var rng = random.new(seed)
+  plan = any_plan(edit rng, count, feature_count, is_grouped: false)
+  var same_rng = copy rng
+  expect plan.draw(plan.generous_limits(), () => rng.float())
+    == cube.draw(plan.rows, one => one.probability, one => one.features, () => same_rng.float())
+  expect rng.float() == same_rng.float()
+}
+
+test "by groups too, generous limits give the same sample from the same random numbers" (
+  seed: u32,
+  count: u8,
+  feature_count: FeatureCount,
+) {
+  var rng = random.new(seed)
+  plan = any_plan(edit rng, count, feature_count, is_grouped: true)
+  (rows, labels) = (plan.rows, plan.labels else panic("it's grouped"))
+  var same_rng = copy rng
+  limited = cube.draw_by_groups_within(
+    plan.positions(),
+    i => labels[i],
+    i => rows[i].probability,
+    i => rows[i].features,
+    plan.generous_limits(),
+    () => rng.float(),
+  )
+
+  expect limited == cube.draw_by_groups(
+    plan.positions(),
+    i => labels[i],
+    i => rows[i].probability,
+    i => rows[i].features,
+    () => same_rng.float(),
+  )
+
+  expect rng.float() == same_rng.float()
+}
+
+test "a draw fails just for its first limit that isn't generous, and uses no random numbers" (
+  seed: u32,
+  count: u8,
+  feature_count: FeatureCount,
+  is_grouped: Bool,
+) {
+  var rng = random.new(seed)
+  plan = any_plan(edit rng, count, feature_count, is_grouped)
+  (limits, generous) = (plan.any_limits(edit rng), plan.generous_limits())
+  tight = List.filled_by(limits.size, i => limits[i] < generous[i]).find(true)
+  if tight is some(feature) {
+    expect plan.draw(limits, () => panic("it's too early")) fails LimitTooTight(refusal)
+      and refusal
+        == LimitTooTight { feature, limit: limits[feature], record: plan.ranked(feature)[0] }
+  } else {
+    expect plan.draw(limits, () => rng.float()) succeeds
+  }
+}
+
+// Works out each imbalance afresh, and expects it to be within its limit.
+fn Plan.expect_within(self, limits: [F64], sample: Sample) {
+  for feature, limit in limits {
+    terms = sample.chosen.map(record => @weighted(record, feature))
+    imbalance = math.exact_sum(terms + @rows.map(one => -one.features[feature]))
+    expect imbalance.abs() <= limit * (1.0 + 1e-10)
+  }
+}
+
+// This knows nothing of which limits should be accepted.
+test "no sample is further off than the tightest limits that are accepted" (
+  seed: u32,
+  count: u8,
+  feature_count: FeatureCount,
+  is_grouped: Bool,
+) {
+  var rng = random.new(seed)
+  plan = any_plan(edit rng, count, feature_count, is_grouped)
+  limits = List.filled_by(feature_count, feature => plan.tightest_limit(feature))
+  for _ in 0..5 {
+    plan.expect_within(limits, plan.draw(limits, () => rng.float()))
+  }
+}
+
+// Searches by halves, since the bits of numbers that aren't negative are in order.
+fn Plan.tightest_limit(self, feature: Size) -> F64 {
+  var low: u64 = 0, high = unlimited.bits()
+  while low < high {
+    middle = (low + high) / 2
+    if @accepts(List.filled(feature, unlimited) + [F64.from_bits(middle)]) {
+      high = middle
+    } else {
+      low = middle + 1
+    }
+  }
+
+  F64.from_bits(low)
+}
+
+// A bad random number ends an accepted draw early.
+fn Plan.accepts(self, limits: [F64]) -> Bool {
+  _ = @draw(limits, () => F64.nan()) catch e { return e is not LimitTooTight(_) }
+  true
+}
+
+test "an auditor who raises each named invoice's probability ends up within the limit" {
+  var rng = random.new(2027)
+  values =
+    List.filled_by(5000, i => if i % 1000 == 7 { 60_000.0 } else { 100.0 + 400.0 * rng.float() })
+  labels = List.filled_by(5000, i => i % 12)
+  var plan = Plan { rows: values.map(value => row(0.05, [value])), labels: each(none, labels) }
+  limits = [0.1 * values.sum()]
+
+  var raised = List<Size>()
+  for _ in 0..10 {
+    sample = plan.draw(limits, () => rng.float()) catch LimitTooTight(refusal) {
+      plan.rows[refusal.record].probability = 1.0
+      raised.push(refusal.record)
+      continue
+    }
+
+    plan.expect_within(limits, sample)
+  }
+
+  expect raised == [7, 1007, 2007, 3007, 4007]
+}
+
+test "the samples that come within a limit still honour each probability" {
+  rows = [row(0.1, [9.0]), row(0.5, [2.0]), row(0.5, [-6.0]), row(0.8, [1.0])]
+  plan = Plan { rows, labels: each(none, [0, 0, 1, 1]) }
+
+  // Samples with record 0 are off by about 80, and the others by far less.
+  limit = each(20.0, 85.0, 90.0, 102.0)
+  var rng = random.new(2027), given = 0.0, counts = List.filled(4, 0.0)
+  for _ in 0..3000 {
+    sample = plan.draw([limit], () => rng.float()) catch LimitTooTight(_) { continue }
+    given += 1.0
+    for record in sample.chosen { counts[record] += 1.0 }
+  }
+
+  expect given == 3000.0 or (given == 0.0 and limit < plan.generous_limits()[0])
+  for record, one in rows {
+    standard_error = (one.probability * (1.0 - one.probability) * given).sqrt()
+    expect counts[record].is_near(one.probability * given, 4.0 * standard_error)
+  }
+}
