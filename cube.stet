@@ -5,7 +5,7 @@ pub module
 
 import ./src/balance
 import ./src/grouping { Grouping }
-import ./src/limits { check_limits }
+import ./src/limits { check_limits, is_sound_limit }
 import ./src/population { Population }
 import ./src/positions { are_ascending_positions, positions_where }
 import ./src/report
@@ -135,6 +135,54 @@ pub fn draw_within<T>(
   limits: [F64],
   uniform: fn() -> F64,
 ) -> Sample fails Invalid | BadLimit | LimitTooTight | BadRandomNumber {
+  claim terminates
+  claim never panics except [scaled_below]
+
+  // Limits are settled before any random number is used, so they can't favour any sample.
+  claim before next_number(_) { check_limits returned _ }
+  claim if fails Invalid(_) | BadLimit(_) | LimitTooTight(_) { next_number never called }
+
+  // A bad random number never leads to a sample.
+  claim if succeeds { check_number never failed }
+
+  // A sample only comes from records and limits that make sense.
+  claim if succeeds {
+    every record in records {
+      0.0 < probability_of(record) <= 1.0
+        and features_of(record).size == result.balances.size
+        and features_of(record).all(value => value.is_finite())
+    }
+  }
+
+  claim if succeeds {
+    every i in 0..limits.size {
+      is_sound_limit(limits, i, records.size, result.balances.size)
+    }
+  }
+
+  // A bad record is refused before any limit.
+  claim if fails BadLimit(_) | LimitTooTight(_) {
+    every record in records {
+      0.0 < probability_of(record) <= 1.0
+        and features_of(record).size == features_of(records[0]).size
+        and features_of(record).all(value => value.is_finite())
+    }
+  }
+
+  // A sample has only real records, none of them twice, and all of those that are certain.
+  claim if succeeds { are_ascending_positions(result.chosen, records.size) }
+  claim if succeeds {
+    every i, record in records {
+      if probability_of(record) == 1.0 { result.chosen.has(i) }
+    }
+  }
+
+  // It rounds no more records than the limits were judged by.
+  claim if succeeds { result.rounded.size <= result.balances.size }
+
+  // The caller is never told to raise a probability that's already 1.
+  claim if fails LimitTooTight { record, .. } { probability_of(records[record]) < 1.0 }
+
   frame = Population.of(records, probability_of, features_of)
   check_limits(frame, limits, rounded_per_feature: 1)
   draw_from(frame, uniform)
@@ -291,6 +339,51 @@ pub fn draw_by_groups_within<T, Label: Key>(
   limits: [F64],
   uniform: fn() -> F64,
 ) -> GroupedSample<Label> fails Invalid | BadLimit | LimitTooTight | BadRandomNumber {
+  claim terminates
+  claim never panics except [scaled_below]
+
+  // Limits are settled before any random number is used, so they can't favour any sample.
+  claim before next_number(_) { check_limits returned _ }
+  claim if fails Invalid(_) | BadLimit(_) | LimitTooTight(_) { next_number never called }
+
+  // A sample only comes from records and limits that make sense.
+  claim if succeeds {
+    every record in records {
+      0.0 < probability_of(record) <= 1.0
+        and features_of(record).size == result.balances.size
+        and features_of(record).all(value => value.is_finite())
+    }
+  }
+
+  claim if succeeds {
+    every i in 0..limits.size {
+      is_sound_limit(limits, i, records.size, result.balances.size)
+    }
+  }
+
+  // A bad record is refused before any limit.
+  claim if fails BadLimit(_) | LimitTooTight(_) {
+    every record in records {
+      0.0 < probability_of(record) <= 1.0
+        and features_of(record).size == features_of(records[0]).size
+        and features_of(record).all(value => value.is_finite())
+    }
+  }
+
+  // A sample has only real records, none of them twice, and all of those that are certain.
+  claim if succeeds { are_ascending_positions(result.chosen, records.size) }
+  claim if succeeds {
+    every i, record in records {
+      if probability_of(record) == 1.0 { result.chosen.has(i) }
+    }
+  }
+
+  // It rounds no more records than the limits were judged by.
+  claim if succeeds { result.rounded.size <= 2 * result.balances.size }
+
+  // The caller is never told to raise a probability that's already 1.
+  claim if fails LimitTooTight { record, .. } { probability_of(records[record]) < 1.0 }
+
   frame = Population.of(records, probability_of, features_of)
   check_limits(frame, limits, rounded_per_feature: 2)
   grouping = Grouping.of(records, label_of)

@@ -26,3 +26,26 @@ pub fn draw_any_by_groups(records: [AnyLabelledRecord], numbers: [F64]) -> Group
     () => { unused.pop() else F64.nan() },
   )
 }
+
+pub fn draw_any_within(records: [AnyRecord], limits: [F64], numbers: [F64]) -> Sample {
+  var unused = copy numbers
+  cube.draw_within(records, record => record.probability, record => record.features, limits, () => {
+    unused.pop() else F64.nan()
+  })
+}
+
+pub fn draw_any_by_groups_within(
+  records: [AnyLabelledRecord],
+  limits: [F64],
+  numbers: [F64],
+) -> GroupedSample<Int> {
+  var unused = copy numbers
+  cube.draw_by_groups_within(
+    records,
+    record => record.label,
+    record => record.probability,
+    record => record.features,
+    limits,
+    () => { unused.pop() else F64.nan() },
+  )
+}

@@ -36,11 +36,57 @@ LimitTooTight is Shown {
   }
 }
 
+// Whether the limit at this position makes sense for so many records and features.
+pub spec fn is_sound_limit(
+  limits: [F64],
+  position: Int,
+  record_count: Int,
+  feature_count: Int,
+) -> Bool {
+  0 <= position < limits.size
+    and not limits[position].is_nan()
+    and not (limits[position] < 0.0)
+    and (record_count == 0 or position < feature_count)
+}
+
 // Accepts limits that every sample will keep to, given that `rounded_per_feature` records can move
 // the first feature's total, twice as many the second's, and so on.
 pub fn check_limits(population: Population, limits: [F64], rounded_per_feature: Size)
     fails BadLimit | LimitTooTight {
+  require 1 <= rounded_per_feature <= 2
+
+  // The first bad limit is refused, whatever else is wrong.
+  claim (fails BadLimit(_)) == any i in 0..limits.size {
+    not is_sound_limit(limits, i, population.size(), population.feature_count)
+  }
+
+  claim if fails BadLimit { position } {
+    position < limits.size
+      and not is_sound_limit(limits, position, population.size(), population.feature_count)
+      and every i in 0..position {
+        is_sound_limit(limits, i, population.size(), population.feature_count)
+      }
+  }
+
+  // A limit that's too tight is one of the caller's, and is finite.
+  claim if fails LimitTooTight { feature, limit, .. } {
+    identical(limit, limits[feature]) and limit.is_finite()
+  }
+
+  // The record to blame is uncertain. No other has a wider swing, and no earlier one has the same.
+  claim if fails LimitTooTight { feature, record, .. } {
+    not population.is_certain(record) and every other in 0..population.size() {
+      if not population.is_certain(other) {
+        not (swing(population, other, feature) > swing(population, record, feature))
+          and (other >= record
+            or swing(population, other, feature) != swing(population, record, feature))
+      }
+    }
+  }
+
   for position, limit in limits {
+    invariant population.size() == 0 or position <= population.feature_count
+
     has_feature = position < population.feature_count or population.size() == 0
     if not (limit >= 0.0 and has_feature) { fail BadLimit { position } }
   }
@@ -51,6 +97,7 @@ pub fn check_limits(population: Population, limits: [F64], rounded_per_feature: 
   for feature, limit in limits {
     if limit == F64.infinity() { continue }
 
+    prove feature < population.feature_count
     swings = uncertain.map(record => swing(population, record, feature))
     worst = sum_of_largest(swings, rounded_per_feature * (feature + 1))
     if limit < (1.0 - shortfall_tolerance) * worst {

@@ -6,31 +6,42 @@ import random
 // The order of each feature's values, which matters to the search for the largest.
 type Order = shuffled | rising | falling | tied
 
-fn made_up_records(order: Order, count: Size, feature_count: Size) -> List<List<F64>> {
+data Record { label: Int, features: List<F64> }
+
+fn made_up_records(order: Order, count: Size, feature_count: Size) -> List<Record> {
   var rng = random.new(count)
-  List.filled_by(count, record => List.filled_by(feature_count, _ => match order {
-    :shuffled => rng.float()
-    :rising => (F64(record) + rng.float()) / F64(count)
-    :falling => 1.0 - (F64(record) + rng.float()) / F64(count)
-    :tied => 1.0
-  }))
+  List.filled_by(count, position => {
+    features = List.filled_by(feature_count, _ => match order {
+      :shuffled => rng.float()
+      :rising => (F64(position) + rng.float()) / F64(count)
+      :falling => 1.0 - (F64(position) + rng.float()) / F64(count)
+      :tied => 1.0
+    })
+
+    Record { label: position % 10, features }
+  })
 }
 
-fn timed_draw(records: [List<F64>], limits: [F64], is_grouped: Bool) -> Duration {
+fn timed_draw(records: [Record], limits: [F64], is_grouped: Bool) -> Duration {
   var rng = random.new(2027)
-  positions = List.filled_by(records.size, i => i)
   start = Clock.monotonic()
   balances = if is_grouped {
     cube.draw_by_groups_within(
-      positions,
-      i => i % 10,
+      records,
+      record => record.label,
       _ => 0.1,
-      i => records[i],
+      record => record.features,
       limits,
       () => rng.float(),
     ).balances
   } else {
-    cube.draw_within(positions, _ => 0.1, i => records[i], limits, () => rng.float()).balances
+    cube.draw_within(
+      records,
+      _ => 0.1,
+      record => record.features,
+      limits,
+      () => rng.float(),
+    ).balances
   }
 
   elapsed = Clock.monotonic() - start
@@ -43,10 +54,10 @@ fn timed_draw(records: [List<F64>], limits: [F64], is_grouped: Bool) -> Duration
 }
 
 // Tries again if the limits seem to triple the time, in case the machine was busy.
-fn is_fast_enough(title: Str, records: [List<F64>], is_grouped: Bool) -> Bool {
+fn is_fast_enough(title: Str, records: [Record], is_grouped: Bool) -> Bool {
   // No value ÷ probability is over 10, so these are generous.
   per_feature = if is_grouped { 20.0 } else { 10.0 }
-  limits = List.filled_by(records[0].size, feature => per_feature * F64(feature + 1))
+  limits = List.filled_by(records[0].features.size, feature => per_feature * F64(feature + 1))
   for _ in 0..3 {
     free = timed_draw(records, [], is_grouped)
     limited = timed_draw(records, limits, is_grouped)
