@@ -50,7 +50,8 @@ sample with a simple one, and `stet run demo/main.stet` builds and runs it.
 Only the rounded records cause imbalance. Each can move a total by up to its value ÷ probability,
 and at most one of them moves the first feature's, two the second's, and so on. **An outlier can
 make the imbalance large.** Give such a record a higher probability, or 1. Don't draw again until
-you like the imbalance, since that changes the probabilities.
+you like the imbalance, since that changes the probabilities. [Set a limit](#limiting-the-imbalance)
+instead.
 
 `draw` fails with `cube.Invalid` for a bad `probability`, a different `feature_count`, a feature
 that's `not_finite`, or one that's `too_large`, which means that its magnitudes ÷ probabilities add
@@ -114,6 +115,73 @@ A record is in just one group. To cross two groupings, such as region and month,
 label, which fixes the share of each combination. Or label by one, and add a feature for each value
 of the other, which is the probability for its members and 0 for the rest. Those may be missed.
 
+## Limiting the imbalance
+To say how far off an estimate may be, call `draw_within` or `draw_by_groups_within`. Each takes a
+list of limits just before the random numbers, in the features' order and units. A limit is the
+largest imbalance, up or down, that you accept in the population's total. Infinity means no limit,
+and features past the end of the list have none. Nor do groups' own totals.
+
+```stet
+import random
+import stats/cube { LimitTooTight }
+
+data Invoice { dollars: F64, probability: F64 }
+
+fn main() {
+  var invoices = List.filled_by(5000, i => Invoice {
+    dollars: if i % 2000 == 7 { 60_000.0 } else { F64(100 + i % 400) },
+    probability: 0.05,
+  })
+
+  var rng = random.new(Random.bytes(8).load_le64(0))
+  limit = 0.1 * invoices.sum(invoice => invoice.dollars)
+  loop {
+    sample = cube.draw_within(
+      invoices,
+      invoice => invoice.probability,
+      invoice => [invoice.probability, invoice.dollars],
+      [F64.infinity(), limit],  // The size has no limit, and the value has one.
+      () => rng.float(),
+    ) catch LimitTooTight(refusal) {
+      Console.print("Invoice {refusal.record} is too large to leave to chance")
+      invoices[refusal.record].probability = 1.0
+      continue
+    }
+
+    Console.print("Off by {sample.balances[1].imbalance}, with a limit of {limit}")
+    return
+  }
+}
+```
+That makes the three large invoices certain, and then draws. `stet run demo/limits.stet` runs it.
+
+A sample that you get is within your limits, up to floating-point error. It's the one that the same
+random numbers give without limits, so each record still has its probability.
+
+**A draw fails with `cube.LimitTooTight` exactly when a limit is under the worst that the rounding
+could do.** For a feature, take each record whose probability is below 1, and divide its magnitude
+by its probability. The worst case is the sum of the largest few of those, or of all if there are
+fewer:
+
+| Feature | First | Second | nth |
+|-|-|-|-|
+| `draw_within` | the largest one | the largest 2 | the largest n |
+| `draw_by_groups_within` | the largest 2 | the largest 4 | the largest 2n |
+
+A limit may fall short of that sum by 1e-12 of it, in case you round it differently. The failure has
+the most important such `feature` and its `limit`. It also has the uncertain `record` with the
+largest magnitude ÷ probability in that feature, or the first of any that tie. Raise that record's
+probability, move the feature earlier or loosen the limit.
+
+This is decided from the records alone, so drawing again won't help. A limit under the worst case
+fails even if most samples would meet it, since keeping just those would change the probabilities.
+It fails even if all would, as with a limit of 0 on a fixed size, so give the size no limit.
+
+A draw fails with `cube.BadLimit` for a limit that's negative or not a number, or that has no
+feature to match while there are records. That has the first such limit's `position`. Bad records
+are refused first, then bad limits, then tight ones, and none of those uses a random number.
+Positions, features and records are counted from 0.
+
 ## Accuracy and speed
 Only a stated probability of exactly 1 makes a record certain. After a step of the walk, a
 probability within 1e-12 of 1 counts as 1, and one that has fallen to 1e-12 of its stated or
@@ -141,10 +209,13 @@ features, a million records took 0.7 s in one group, 1.4 s in 100,000 and 3.4 s 
 With hundreds of features, most of the time goes on the rounding, and a draw took 2 to 8 times as
 long as one without groups.
 
+Judging limits takes one more pass over the records for each. With a million records and 3 features,
+that added about 0.05 s.
+
 ## What's proved
 These are proved for any probabilities, features and random numbers, by the claims in cube.stet and
 src/. They assume that your functions return, and that a record's numbers and label depend only on
-the record. They cover both draws, except where they say otherwise.
+the record. They cover `draw` and `draw_by_groups`, except where they say otherwise.
 - A sample has only real records, in ascending order, none of them twice, and every one whose
   probability is 1.
 - `rounded` has only real records whose probability is below 1, in ascending order, none of them
@@ -173,6 +244,21 @@ the record. They cover both draws, except where they say otherwise.
 - A draw always ends. It never panics, apart from one check at run time, that a random position is
   in range.
 
+These are proved for `draw_within` and `draw_by_groups_within`. That they give the same samples as
+the draws without limits, and so keep the other rules above, is only tested.
+- No random number is used until the limits have been accepted, or by a draw that refuses a record
+  or a limit. As above, that covers the one function that takes the numbers.
+- No sample is drawn, and no limit is blamed, if a record has a bad probability, feature count or
+  value.
+- No sample is drawn if a limit is bad. The check of the limits reports the first bad one, ahead of
+  any that's too tight, and never calls a good one bad.
+- A `LimitTooTight` holds that feature's own limit, which is finite. It names a record whose
+  probability is below 1, and the first with the largest magnitude ÷ probability among those.
+  Copying your features for that check, and which limits are too tight, are only tested.
+- A sample has only real records, in ascending order, none of them twice, and every one whose
+  probability is 1. At most one record per feature is rounded, or two by groups.
+- A draw always ends, and never panics apart from the check above.
+
 ## What's only tested
 - **Each record is chosen with its probability.** On small populations, the tests find exactly which
   random numbers lead `draw` to each sample, and add up their shares. Those agree to ten digits,
@@ -185,6 +271,8 @@ the record. They cover both draws, except where they say otherwise.
 - **Each group gets its share,** and a fixed size is met, with or without groups. Over every outcome
   of small populations, the chance that a group misses its share is under 1e-11.
 - Each group's own totals are reproduced apart from its rounding, even beside far larger values.
+- **A sample is within its limits,** even the tightest that are accepted, and is the same as without
+  them. A draw fails for just the limits that a plain version says, and names the first of them.
 - The reported totals, estimates and imbalances are right.
 - Every order of visiting the records is equally likely, so listing them differently changes no
   sample's chance. Nor do a feature's units or the labels' spelling.
@@ -194,5 +282,6 @@ the record. They cover both draws, except where they say otherwise.
 - Time grows linearly up to a million records, with even, uneven and certain probabilities,
   and with dense features, sparse groups, repeated features and outliers. By groups, it does so for
   one group, groups of ten and a group per record.
+- Limits never triple a draw's time, for up to a million records or 4,000 features.
 - The rounding takes at most 4·log₂ p times as long as the walk before it, for up to 10,000 features.
   By groups, it takes at most 20·log₂ p times as long as the walk that cancels the groups' errors.
