@@ -213,51 +213,63 @@ Judging limits takes one more pass over the records for each. With a million rec
 that added about 0.05 s.
 
 ## What's proved
-These are proved for any probabilities, features and random numbers, by the claims in cube.stet and
-src/. They assume that your functions return, and that a record's numbers and label depend only on
-the record. They cover `draw` and `draw_by_groups`, except where they say otherwise.
+The proofs cover which records a sample can name, what's refused, and that a draw ends. **Each
+record's chance, the balance of the totals, each group's share and keeping within your limits are
+[only tested](#whats-only-tested).**
+
+The rules below are proved for any probabilities, features and random numbers, by the claims in
+cube.stet and src/. They assume that your functions return, and that a record's numbers and label
+depend only on the record. Draws by groups are proved for labels that are whole numbers.
+
+**Every draw**
 - A sample has only real records, in ascending order, none of them twice, and every one whose
   probability is 1.
-- `rounded` has only real records whose probability is below 1, in ascending order, none of them
-  twice, and at most one per feature, or two by groups. That they explain the imbalance is only
-  tested.
-- By groups, no more than two records are undecided when the population's first feature is given
-  up, four for the second, and so on.
-- Each label is listed once, with its true count of records. A group's `chosen` has just the
-  sample's records with that label. Its `rounded` has only its own records whose probability is
-  below 1, and at most one per feature, plus one. Both ascend. That's proved for labels that are
-  whole numbers. Other labels, the groups' order, and their `share` and `balances` are only tested.
-- No sample is drawn if a probability is out of range, a feature isn't finite, the feature counts
-  differ or a feature is too large. Records are only refused for one of those faults, which they
-  really have.
-- When a refusal names a record, no earlier record has a bad probability, feature count or value.
-  Whether `too_large` comes before or after another fault is only tested.
-- Refused records use no random numbers, a random number that's out of range never leads to a
-  sample, and a `BadRandomNumber` holds one that's out of range. These cover the one function that
-  takes and checks the numbers. That none gets around its check is only tested. By groups, only
-  the rule about `BadRandomNumber` is proved, and the rest is tested.
-- The random numbers that make the walk take a step are a share of their range that's within 1e-15
-  of the step's chance. Working out that chance is only tested.
-- With n records and p features, `draw`'s walk holds at most p + 1 records at a time. It looks for a
-  direction among them at most 2n times, and at most 2p more for the rounding. The time that this
-  and the rest of a draw take is only tested.
+- `rounded` lists at most one record per feature, or two by groups. That those explain the
+  imbalance is only tested.
+- No sample is drawn if a probability is out of range, a feature isn't finite or the feature counts
+  differ.
+- A `BadRandomNumber` holds a number that's out of range.
 - A draw always ends. It never panics, apart from one check at run time, that a random position is
   in range.
 
-These are proved for `draw_within` and `draw_by_groups_within`. That they give the same samples as
-the draws without limits, and so keep the other rules above, is only tested.
-- No random number is used until the limits have been accepted, or by a draw that refuses a record
-  or a limit. As above, that covers the one function that takes the numbers.
-- No sample is drawn, and no limit is blamed, if a record has a bad probability, feature count or
-  value.
-- No sample is drawn if a limit is bad. The check of the limits reports the first bad one, ahead of
-  any that's too tight, and never calls a good one bad.
-- A `LimitTooTight` holds that feature's own limit, which is finite. It names a record whose
-  probability is below 1, and the first with the largest magnitude ÷ probability among those.
-  Copying your features for that check, and which limits are too tight, are only tested.
-- A sample has only real records, in ascending order, none of them twice, and every one whose
-  probability is 1. At most one record per feature is rounded, or two by groups.
-- A draw always ends, and never panics apart from the check above.
+**`draw` and `draw_by_groups`.** The draws with limits are only tested to give the same samples, and
+so to keep these rules too.
+- `rounded` has only real records whose probability is below 1, in ascending order, none of them
+  twice.
+- No sample is drawn if a feature is too large.
+- Records are only refused for a fault that they really have. When a refusal names a record, no
+  earlier one has a bad probability, feature count or value. Whether `too_large` comes before or
+  after another fault is only tested.
+- Each label is listed once, with its true count of records. A group's `chosen` has just the
+  sample's records with that label. Its `rounded` has only its own records whose probability is
+  below 1, and at most one per feature, plus one. Both are in ascending order. The groups' order,
+  `share` and `balances` are only tested.
+- With n records and p features, `draw`'s walk holds at most p + 1 records at a time. It looks for a
+  direction among them at most 2n times, and at most 2p more for the rounding. The time that a draw
+  takes is only tested.
+- By groups, each step of the rounding gives up at most one feature. It only gives up the nth of
+  those that it's keeping once at most 2n records are undecided. That it starts by keeping them all
+  isn't proved, and the tests can miss a slip there (see REVIEWS.md).
+
+**Limits**
+- No sample is drawn if a limit is bad. No limit is blamed if a record has a bad probability,
+  feature count or value.
+- The check of the limits reports the first bad one, ahead of any that's too tight, and never calls
+  a good one bad.
+- When that check finds a limit too tight, it reports that feature's own limit, which is finite.
+  Which limits are too tight is only tested.
+- A `LimitTooTight` names a record whose probability is below 1. The check picks the one that it
+  measures as largest, or the first of any that tie. That it measures your feature's magnitude ÷
+  probability is only tested.
+
+**Random numbers.** These rules cover the one function that takes and checks your numbers. That no
+number gets around it is only tested.
+- A draw with limits uses no random number until the limits have been accepted, and none if it
+  refuses a record or a limit.
+- `draw` uses none if it refuses a record. For `draw_by_groups`, that's only tested.
+- A number that's out of range never leads to a sample. By groups, that's only tested.
+- Given a step's chance, the walk takes the step with that chance, to within 1e-15. Working out the
+  chance is only tested.
 
 ## What's only tested
 - **Each record is chosen with its probability.** On small populations, the tests find exactly which
@@ -271,6 +283,7 @@ the draws without limits, and so keep the other rules above, is only tested.
 - **Each group gets its share,** and a fixed size is met, with or without groups. Over every outcome
   of small populations, the chance that a group misses its share is under 1e-11.
 - Each group's own totals are reproduced apart from its rounding, even beside far larger values.
+- Labels that aren't whole numbers form groups in the same way.
 - **A sample is within its limits,** even the tightest that are accepted, and is the same as without
   them. A draw fails for just the limits that a plain version says, and names the first of them.
 - The reported totals, estimates and imbalances are right.
