@@ -42,3 +42,48 @@ copy broke a limit in 317 of 1,200 draws, by up to 5.25 times. The committed cod
   up by groups. The slip above makes that false and passes, so it now says just what's proved.
 - `stet prove` calls eight claims in cube.stet "empty". They aren't: a planted slip against each
   stopped its proof.
+
+## 2027-01-06: a second look, at callers, large inputs and the gaps that README.md names
+**No bug found.**
+
+### What I tried
+All of it went through a separate project that added the package with `stet add`.
+- One caller built five ways: plain, development, release, without AVX-512 and for JavaScript. All
+  gave the same samples and totals. It had records that can't be copied, Decimal labels, functions
+  whose answers change between calls, a draw inside a draw, and a bad random number at each point of
+  a draw by groups within limits.
+- README.md's three examples, as printed, 500 times each. Each did what README.md says.
+- 6,000 populations of 6 to 700 records, 22 draws each with groups and 22 without. They had crossed
+  groupings, features that are constant or nearly so in a group, groups whose units run from 1e-120
+  to 1e120, credits that cancel invoices, copies of a feature cut to 7 to 15 digits, and stand-ins
+  such as 9.99e99. Some draws had only 0 or only 0.5 for random numbers. Shares and fixed sizes held,
+  and the rounded records could explain each imbalance's size and sign, in every group too.
+- How often each record and each pair came up, in 12,000 draws from each of 200 small populations,
+  with and without groups. Reordering, relabelling and changing units or signs made no difference.
+- Freak draws, with probabilities of 1e-14 and 1e-15 and random numbers pushed towards 1. Of 160,000,
+  none was off by more than the smallest generous limits. In 36, a group missed its share, which
+  README.md allows of a freak draw. With uniform numbers, none did.
+- Many records with many features. With 50 features, time was linear up to 400,000 records. With 400
+  or 1,000, groups took 2 to 6 times as long as none, within what README.md says. The slowest was
+  2,000 records in pairs with 1,000 features, at 77 s and 500 MB, with four draws running at once.
+
+### For the owner to decide
+1. **Should README.md say how many digits a random number needs?** It says that a step's chance is
+   rounded down to the numbers' spacing, but only gives figures for `rng.float()`. An auditor might
+   use a printed table, and gets too few records with no warning. Take 5,000 invoices worth
+   100 + i % 400, each of probability 0.005, with value as the only feature. Over 2,000 draws:
+
+   | Random numbers | Mean size (should be 25) | Of those, worth under 200 (should be 6.5) |
+   |-|-|-|
+   | 2 digits | 20.4 | 1.7 |
+   | 3 digits | 24.3 | 5.8 |
+   | 4 digits | 24.9 | 6.4 |
+   | `rng.float()` | 25.1 | 6.6 |
+
+   The mean imbalance stayed under 0.1% of the total, so it doesn't show the bias. With no features
+   and two digits, 1,000 records of that probability gave an empty sample every time.
+2. **Should a refusal name every record that's too large for a limit?** It names one, as the ticket
+   asks, so README.md's loop reads the whole ledger again for each. Take a million invoices of
+   probability 0.001, worth 60,000 where i % 200 is 7 and otherwise 100 + i % 400, with that
+   example's features and 10% limit. The loop was refused 5,000 times and took 138 s, of which the
+   draw took 0.3 s. Its sample was within the limit.
