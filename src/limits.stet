@@ -28,6 +28,9 @@ pub data LimitTooTight {
   // The uncertain record with the largest magnitude ÷ probability in that feature, or the first of
   // any that tie.
   record: Size,
+
+  // The records that the caller is advised to make certain.
+  to_make_certain: List<Size>,
 }
 
 LimitTooTight is Shown {
@@ -102,7 +105,8 @@ pub fn check_limits(population: Population, limits: [F64], rounded_per_feature: 
     worst = sum_of_largest(swings, rounded_per_feature * (feature + 1))
     if limit < (1.0 - shortfall_tolerance) * worst {
       widest = swings.find_max_by(one => one) else panic("there's an uncertain record")
-      fail LimitTooTight { feature, limit, record: uncertain[widest] }
+      record = uncertain[widest]
+      fail LimitTooTight { feature, limit, record, to_make_certain: [record] }
     }
   }
 }

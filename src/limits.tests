@@ -18,7 +18,7 @@ test "a limit has to cover the largest swing, or two for the second feature, or 
   earlier = List.filled(feature, unlimited)
   expect too_tight(rows, earlier + [worst], per_feature) is none
   expect too_tight(rows, earlier + [worst - 1e-9], per_feature)
-    == LimitTooTight { feature, limit: worst - 1e-9, record: 1 }
+    == LimitTooTight { feature, limit: worst - 1e-9, record: 1, to_make_certain: [1] }
 }
 
 test "a limit isn't too tight just because its caller rounded the sum differently" {
@@ -35,15 +35,18 @@ test "the first uncertain record with the widest swing in that feature is named"
     row(0.5, [0.0, 4.0]),
   ]
 
-  expect too_tight(rows, [unlimited, 1.0]) == LimitTooTight { feature: 1, limit: 1.0, record: 2 }
-  expect too_tight(rows, [2.0, 1.0]) == LimitTooTight { feature: 0, limit: 2.0, record: 1 }
+  expect too_tight(rows, [unlimited, 1.0])
+    == LimitTooTight { feature: 1, limit: 1.0, record: 2, to_make_certain: [2] }
+  expect too_tight(rows, [2.0, 1.0])
+    == LimitTooTight { feature: 0, limit: 2.0, record: 1, to_make_certain: [1] }
 }
 
 test "a limit of 0 is accepted just when no uncertain record has any of the feature" {
   zero = each(0.0, -0.0)
   rows = [row(1.0, [5.0, 5.0]), row(0.5, [0.0, F64.from_bits(1)])]
   expect too_tight(rows, [zero]) is none and too_tight(rows[..1], [zero, zero]) is none
-  expect too_tight(rows, [zero, zero]) == LimitTooTight { feature: 1, limit: 0.0, record: 1 }
+  expect too_tight(rows, [zero, zero])
+    == LimitTooTight { feature: 1, limit: 0.0, record: 1, to_make_certain: [1] }
 }
 
 test "the largest features that are allowed don't overflow" {
@@ -68,5 +71,5 @@ test "a limit needs a feature to match, unless there are no records" {
 expect "{BadLimit { position: 2 }}"
   == "limit 2 has to be a number that's at least 0, with a feature to match"
 
-expect "{LimitTooTight { feature: 1, limit: 2.5, record: 7 }}"
+expect "{LimitTooTight { feature: 1, limit: 2.5, record: 7, to_make_certain: [7] }}"
   == "feature 1 can't be kept within 2.5: raise the probability of record 7"

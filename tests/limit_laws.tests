@@ -128,8 +128,12 @@ test "a draw fails just for its first limit that isn't generous, and uses no ran
   tight = List.filled_by(limits.size, i => limits[i] < generous[i]).find(true)
   if tight is some(feature) {
     expect plan.draw(limits, () => panic("it's too early")) fails LimitTooTight(refusal)
-      and refusal
-        == LimitTooTight { feature, limit: limits[feature], record: plan.ranked(feature)[0] }
+      and refusal == LimitTooTight {
+        feature,
+        limit: limits[feature],
+        record: plan.ranked(feature)[0],
+        to_make_certain: [plan.ranked(feature)[0]],
+      }
   } else {
     expect plan.draw(limits, () => rng.float()) succeeds
   }
