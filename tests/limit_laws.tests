@@ -2,9 +2,10 @@
 import cube { LimitTooTight, Sample }
 import math
 import random
-import ../src/fixtures { Row, any_labels, any_rows, row, tied_rows, vanishing_rows }
+import ../src/fixtures { Row, almost_one, any_labels, any_rows, row, tied_rows, vanishing_rows }
 
 type FeatureCount = Int where 0 <= it <= 6
+type SomeRecords = Int where 0 <= it <= 40
 
 const unlimited = F64.infinity()
 
@@ -116,6 +117,20 @@ test "by groups too, generous limits give the same sample from the same random n
   expect rng.float() == same_rng.float()
 }
 
+fn Plan.with_certain(self, records: [Size]) -> Plan {
+  var plan = copy self
+  for record in records { plan.rows[record].probability = 1.0 }
+  plan
+}
+
+// Returns the shortest start of the ranking that gets the limit accepted, by trying each in turn.
+fn Plan.shortest_start(self, feature: Size, limit: F64) -> List<Size> {
+  ranked = @ranked(feature)
+  var count = 0
+  while not @with_certain(ranked[..count]).accepts(feature, limit) { count += 1 }
+  ranked[..count]
+}
+
 test "a draw fails just for its first limit that isn't generous, and uses no random numbers" (
   seed: u32,
   count: u8,
@@ -132,7 +147,7 @@ test "a draw fails just for its first limit that isn't generous, and uses no ran
         feature,
         limit: limits[feature],
         record: plan.ranked(feature)[0],
-        to_make_certain: [plan.ranked(feature)[0]],
+        to_make_certain: plan.shortest_start(feature, limits[feature]),
       }
   } else {
     expect plan.draw(limits, () => rng.float()) succeeds
@@ -168,20 +183,46 @@ fn Plan.tightest_limit(self, feature: Size) -> F64 {
   var low: u64 = 0, high = unlimited.bits()
   while low < high {
     middle = (low + high) / 2
-    if @accepts(List.filled(feature, unlimited) + [F64.from_bits(middle)]) {
-      high = middle
-    } else {
-      low = middle + 1
-    }
+    if @accepts(feature, F64.from_bits(middle)) { high = middle } else { low = middle + 1 }
   }
 
   F64.from_bits(low)
 }
 
-// A bad random number ends an accepted draw early.
-fn Plan.accepts(self, limits: [F64]) -> Bool {
-  _ = @draw(limits, () => F64.nan()) catch e { return e is not LimitTooTight(_) }
-  true
+fn Plan.accepts(self, feature: Size, limit: F64) -> Bool { @refusal(feature, limit) is none }
+
+// Limits just this feature. A bad random number ends an accepted draw early.
+fn Plan.refusal(self, feature: Size, limit: F64) -> LimitTooTight? {
+  _ = @draw(List.filled(feature, unlimited) + [limit], () => F64.nan()) catch e {
+    if e is LimitTooTight(refusal) { return refusal }
+  }
+
+  none
+}
+
+// This knows nothing of the ranking, or of which limits should be accepted.
+test "making the listed records certain gets a limit accepted, and none of them can be spared" (
+  seed: u32,
+  count: SomeRecords,
+  feature_count: FeatureCount,
+  is_grouped: Bool,
+) {
+  var rng = random.new(seed)
+  plan = any_plan(edit rng, count, feature_count, is_grouped)
+  for feature in 0..feature_count {
+    // The last bit of this limit decides whether some records would be enough.
+    share = rng.float()
+    edge =
+      plan.with_certain(plan.positions().filter(_ => rng.chance(share))).tightest_limit(feature)
+    for limit in [edge, edge * almost_one, edge * rng.float(), 0.0] {
+      refusal = plan.refusal(feature, limit) else continue
+      listed = refusal.to_make_certain
+      expect plan.with_certain(listed).accepts(feature, limit)
+      for i in 0..listed.size {
+        expect not plan.with_certain(listed[..i] + listed[i + 1..]).accepts(feature, limit)
+      }
+    }
+  }
 }
 
 test "an auditor who raises each named invoice's probability ends up within the limit" {
