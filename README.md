@@ -143,8 +143,8 @@ fn main() {
       [F64.infinity(), limit],  // The size has no limit, and the value has one.
       () => rng.float(),
     ) catch LimitTooTight(refusal) {
-      Console.print("Invoice {refusal.record} is too large to leave to chance")
-      invoices[refusal.record].probability = 1.0
+      Console.print("The limit needs {refusal.to_make_certain.size} more invoices to be certain")
+      for record in refusal.to_make_certain { invoices[record].probability = 1.0 }
       continue
     }
 
@@ -153,7 +153,8 @@ fn main() {
   }
 }
 ```
-That makes the three large invoices certain, and then draws. `stet run demo/limits.stet` runs it.
+That's refused once, makes the three large invoices certain, and then draws.
+`stet run demo/limits.stet` runs it.
 
 A sample that you get is within your limits, up to floating-point error. It's the one that the same
 random numbers give without limits, so each record still has its probability.
@@ -168,10 +169,18 @@ fewer:
 | `draw_within` | the largest one | the largest 2 | the largest n |
 | `draw_by_groups_within` | the largest 2 | the largest 4 | the largest 2n |
 
-A limit may fall short of that sum by 1e-12 of it, in case you round it differently. The failure has
-the most important such `feature` and its `limit`. It also has the uncertain `record` with the
-largest magnitude ÷ probability in that feature, or the first of any that tie. Raise that record's
-probability, move the feature earlier or loosen the limit.
+A limit may fall short of that sum by 1e-12 of it, in case you round it differently. The failure is
+about the most important feature whose limit is too tight:
+
+| Field | What it holds |
+|-|-|
+| `feature`, `limit` | That feature and its limit. |
+| `record` | The uncertain record with the largest magnitude ÷ probability in that feature, or the first of any that tie. |
+| `to_make_certain` | The fewest records that get that limit accepted once they're certain. They're ranked by magnitude ÷ probability, largest first, with ties in list order, so they begin with `record`. The message only says how many there are. |
+
+Give all the listed records a probability of 1, and that limit is accepted. With any one of them left
+as it was, it isn't. A later feature's limit may still be refused, with a list of its own. You can
+also move the feature earlier or loosen the limit.
 
 This is decided from the records alone, so drawing again won't help. A limit under the worst case
 fails even if most samples would meet it, since keeping just those would change the probabilities.
@@ -210,7 +219,8 @@ With hundreds of features, most of the time goes on the rounding, and a draw too
 long as one without groups.
 
 Judging limits takes one more pass over the records for each. With a million records and 3 features,
-that added about 0.05 s.
+that added about 0.05 s. A refusal also sorts the records, and took under 0.2 s for a million, however
+many it listed.
 
 ## What's proved
 The proofs cover which records a sample can name, what's refused, and that a draw ends. **Each
@@ -286,6 +296,8 @@ number gets around it is only tested.
 - Labels that aren't whole numbers form groups in the same way.
 - **A sample is within its limits,** even the tightest that are accepted, and is the same as without
   them. A draw fails for just the limits that a plain version says, and names the first of them.
+- **Making a refusal's listed records certain gets that limit accepted,** and none of them can be
+  spared. The list is the one that a plain version gives.
 - The reported totals, estimates and imbalances are right.
 - Every order of visiting the records is equally likely, so listing them differently changes no
   sample's chance. Nor do a feature's units or the labels' spelling.
@@ -295,6 +307,7 @@ number gets around it is only tested.
 - Time grows linearly up to a million records, with even, uneven and certain probabilities,
   and with dense features, sparse groups, repeated features and outliers. By groups, it does so for
   one group, groups of ten and a group per record.
-- Limits never triple a draw's time, for up to a million records or 4,000 features.
+- Limits never triple a draw's time, for up to a million records or 4,000 features. A refusal
+  takes under 10 s for a million records, even if it lists them all.
 - The rounding takes at most 4·log₂ p times as long as the walk before it, for up to 10,000 features.
   By groups, it takes at most 20·log₂ p times as long as the walk that cancels the groups' errors.

@@ -20,8 +20,8 @@ fn main() {
       [F64.infinity(), limit],  // The size has no limit, and the value has one.
       () => rng.float(),
     ) catch LimitTooTight(refusal) {
-      Console.print("Invoice {refusal.record} is too large to leave to chance")
-      invoices[refusal.record].probability = 1.0
+      Console.print("The limit needs {refusal.to_make_certain.size} more invoices to be certain")
+      for record in refusal.to_make_certain { invoices[record].probability = 1.0 }
       continue
     }
 

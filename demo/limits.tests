@@ -7,11 +7,8 @@ test "the large invoices are made certain, and the sample is then within the lim
 
   output = stdout.out.utf8_lossy()
   lines = output.lines()
-  expect lines.size == 4
-  for i, record in [7, 2007, 4007] {
-    expect lines[i] == "Invoice {record} is too large to leave to chance"
-  }
+  expect lines.size == 2 and lines[0] == "The limit needs 3 more invoices to be certain"
 
-  numbers = lines[3].replace(",", "").words().filter_map(word => word.to_float())
+  numbers = lines[1].replace(",", "").words().filter_map(word => word.to_float())
   expect numbers.size == 2 and numbers[0].abs() <= numbers[1]
 }

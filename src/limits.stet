@@ -29,13 +29,16 @@ pub data LimitTooTight {
   // any that tie.
   record: Size,
 
-  // The records that the caller is advised to make certain.
+  // The fewest records that get this limit accepted once they're certain, which may be all of the
+  // uncertain ones. They're by descending magnitude ÷ probability, with ties in list order, so they
+  // begin with `record`.
   to_make_certain: List<Size>,
 }
 
 LimitTooTight is Shown {
   fn text(self) -> Text {
-    "feature {@feature} can't be kept within {@limit}: raise the probability of record {@record}"
+    "feature {@feature} can't be kept within {@limit}: {@to_make_certain.size} of the records "
+      + "would have to be made certain, starting with record {@record}"
   }
 }
 
@@ -102,11 +105,12 @@ pub fn check_limits(population: Population, limits: [F64], rounded_per_feature: 
 
     prove feature < population.feature_count
     swings = uncertain.map(record => swing(population, record, feature))
-    worst = sum_of_largest(swings, rounded_per_feature * (feature + 1))
-    if limit < (1.0 - shortfall_tolerance) * worst {
-      widest = swings.find_max_by(one => one) else panic("there's an uncertain record")
-      record = uncertain[widest]
-      fail LimitTooTight { feature, limit, record, to_make_certain: [record] }
+    rounded_count = rounded_per_feature * (feature + 1)
+    if is_too_tight(limit, swings, rounded_count) {
+      ranked = uncertain.sorted_by(record => -swing(population, record, feature))
+      ranked_swings = ranked.map(record => swing(population, record, feature))
+      needed = count_to_make_certain(limit, ranked_swings, rounded_count)
+      fail LimitTooTight { feature, limit, record: ranked[0], to_make_certain: ranked[..needed] }
     }
   }
 }
@@ -118,6 +122,15 @@ fn swing(population: Population, record: Size, feature: Size) -> F64 {
   population.features(record)[feature].abs() / population.probabilities[record]
 }
 
-fn sum_of_largest(values: [F64], count: Size) -> F64 {
-  math.exact_sum(sorted.smallest(values, count, (a, b) => a > b))
+// Whether rounding so many of the records that have these swings might break the limit. The sum is
+// exact, so the swings' order makes no difference.
+fn is_too_tight(limit: F64, swings: [F64], rounded_count: Size) -> Bool {
+  worst = math.exact_sum(sorted.smallest(swings, rounded_count, (a, b) => a > b))
+  limit < (1.0 - shortfall_tolerance) * worst
+}
+
+// Returns how many of the swings, which are in descending order, have to go for the limit to be
+// accepted. Leaving one out never makes the worst case worse, so it can search by halves.
+fn count_to_make_certain(limit: F64, swings: [F64], rounded_count: Size) -> Size {
+  swings.size.partition_point(count => is_too_tight(limit, swings[count..], rounded_count))
 }

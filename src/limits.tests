@@ -36,7 +36,7 @@ test "the first uncertain record with the widest swing in that feature is named"
   ]
 
   expect too_tight(rows, [unlimited, 1.0])
-    == LimitTooTight { feature: 1, limit: 1.0, record: 2, to_make_certain: [2] }
+    == LimitTooTight { feature: 1, limit: 1.0, record: 2, to_make_certain: [2, 3, 1] }
   expect too_tight(rows, [2.0, 1.0])
     == LimitTooTight { feature: 0, limit: 2.0, record: 1, to_make_certain: [1] }
 }
@@ -71,5 +71,6 @@ test "a limit needs a feature to match, unless there are no records" {
 expect "{BadLimit { position: 2 }}"
   == "limit 2 has to be a number that's at least 0, with a feature to match"
 
-expect "{LimitTooTight { feature: 1, limit: 2.5, record: 7, to_make_certain: [7] }}"
-  == "feature 1 can't be kept within 2.5: raise the probability of record 7"
+expect "{LimitTooTight { feature: 1, limit: 2.5, record: 7, to_make_certain: [7, 4, 9] }}"
+  == "feature 1 can't be kept within 2.5: "
+    + "3 of the records would have to be made certain, starting with record 7"

@@ -32,7 +32,7 @@ test "a generous limit gives the sample that no limit does" (seed: u32) {
 
 test "a limit that no sample meets is too tight" {
   expect too_tight(three_tens(1), [9.0])
-    == LimitTooTight { feature: 0, limit: 9.0, record: 0, to_make_certain: [0] }
+    == LimitTooTight { feature: 0, limit: 9.0, record: 0, to_make_certain: [0, 1, 2] }
 }
 
 fn beside_a_certain_million() -> List<Row> { [row(1.0, [1e6]), row(0.5, [2.0]), row(0.5, [-6.0])] }
@@ -42,7 +42,7 @@ test "a certain record doesn't count against a limit, and isn't named" (seed: u3
   sample = draw_rows(beside_a_certain_million(), [12.0], () => rng.float())
   expect sample.chosen.has(0) and [4.0, 8.0].has(sample.balances[0].imbalance.abs())
   expect too_tight(beside_a_certain_million(), [3.0])
-    == LimitTooTight { feature: 0, limit: 3.0, record: 2, to_make_certain: [2] }
+    == LimitTooTight { feature: 0, limit: 3.0, record: 2, to_make_certain: [2, 1] }
 }
 
 // The samples that are off by only 4 have both uncertain records, or neither.
@@ -53,7 +53,7 @@ test "a limit that only some samples meet is too tight, whatever the random numb
 
 test "the most important feature whose limit is too tight is named" {
   expect too_tight(three_tens(3), [unlimited, 5.0, 5.0])
-    == LimitTooTight { feature: 1, limit: 5.0, record: 0, to_make_certain: [0] }
+    == LimitTooTight { feature: 1, limit: 5.0, record: 0, to_make_certain: [0, 1, 2] }
 }
 
 test "features past the end of the list have no limit" (seed: u32) {
@@ -102,8 +102,11 @@ test "by groups, a generous limit doesn't grow with their number" {
 }
 
 test "by groups, a limit that's too tight names a record by its place in the whole list" {
+  ones = List.filled_by(1001, i => Size(2 * i))
+  threes = List.filled_by(1001, i => Size(2 * i + 1))
   expect draw_pairs(ones_and_threes(), [1.0], too_early) fails LimitTooTight(refusal)
-    and refusal == LimitTooTight { feature: 0, limit: 1.0, record: 1, to_make_certain: [1] }
+    and refusal
+      == LimitTooTight { feature: 0, limit: 1.0, record: 1, to_make_certain: threes + ones }
 }
 
 test "by groups too, a limit of 0 is met if nothing is left to chance" {
