@@ -182,6 +182,9 @@ pub fn draw_within<T>(
 
   // The caller is never told to raise a probability that's already 1.
   claim if fails LimitTooTight { record, .. } { probability_of(records[record]) < 1.0 }
+  claim if fails LimitTooTight { to_make_certain, .. } {
+    every record in to_make_certain { probability_of(records[record]) < 1.0 }
+  }
 
   frame = Population.of(records, probability_of, features_of)
   check_limits(frame, limits, rounded_per_feature: 1)
@@ -383,6 +386,9 @@ pub fn draw_by_groups_within<T, Label: Key>(
 
   // The caller is never told to raise a probability that's already 1.
   claim if fails LimitTooTight { record, .. } { probability_of(records[record]) < 1.0 }
+  claim if fails LimitTooTight { to_make_certain, .. } {
+    every record in to_make_certain { probability_of(records[record]) < 1.0 }
+  }
 
   frame = Population.of(records, probability_of, features_of)
   check_limits(frame, limits, rounded_per_feature: 2)

@@ -5,7 +5,7 @@
 import math
 import sorted
 import ./population { Population }
-import ./positions { positions_where }
+import ./positions { are_ascending_positions, positions_where }
 
 // A limit may fall short of the worst imbalance by this share of it, since a caller who works that
 // out will round it differently.
@@ -90,6 +90,12 @@ pub fn check_limits(population: Population, limits: [F64], rounded_per_feature: 
     }
   }
 
+  // The list has only uncertain records, none of them twice.
+  claim if fails LimitTooTight { to_make_certain, .. } {
+    to_make_certain.all_distinct(listed => listed)
+      and every listed in to_make_certain { not population.is_certain(listed) }
+  }
+
   for position, limit in limits {
     invariant population.size() == 0 or position <= population.feature_count
 
@@ -107,7 +113,7 @@ pub fn check_limits(population: Population, limits: [F64], rounded_per_feature: 
     swings = uncertain.map(record => swing(population, record, feature))
     rounded_count = rounded_per_feature * (feature + 1)
     if is_too_tight(limit, swings, rounded_count) {
-      ranked = uncertain.sorted_by(record => -swing(population, record, feature))
+      ranked = rank_by_swing(population, uncertain, feature)
       ranked_swings = ranked.map(record => swing(population, record, feature))
       needed = count_to_make_certain(limit, ranked_swings, rounded_count)
       fail LimitTooTight { feature, limit, record: ranked[0], to_make_certain: ranked[..needed] }
@@ -120,6 +126,23 @@ fn swing(population: Population, record: Size, feature: Size) -> F64 {
   require record < population.size() and feature < population.feature_count
 
   population.features(record)[feature].abs() / population.probabilities[record]
+}
+
+// Returns the records with the widest swing first, and with ties in list order.
+fn rank_by_swing(population: Population, records: [Size], feature: Size) -> List<Size> {
+  proved require are_ascending_positions(records, population.size())
+  proved require feature < population.feature_count
+
+  claim is_permutation(result, records)
+  claim every j, later in result {
+    every earlier in result[..j] {
+      not (swing(population, later, feature) > swing(population, earlier, feature))
+        and (earlier < later
+          or swing(population, later, feature) != swing(population, earlier, feature))
+    }
+  }
+
+  records.sorted_by(record => -swing(population, record, feature))
 }
 
 // Whether rounding so many of the records that have these swings might break the limit. The sum is
