@@ -1,10 +1,7 @@
 # Notes
 
 ## Open questions
-- **Should a limit that's less than generous ever be accepted?** The ticket leaves that open, and
-  today none is. Failing only the samples that miss a limit would bias the rest, against rule 1, so
-  a limit is judged by the worst that the rounding could do. That turns away some limits that every
-  sample would have met, such as 0 on a fixed size. A sharper test could accept more of them.
+None.
 
 ## Rules that must always hold
 1. Each record is chosen with the probability that I gave it. That's so of the samples that I get
@@ -29,7 +26,11 @@
 11. If all my limits are generous, I get the same sample as without them, from the same random
     numbers. A generous limit is at least the sum of the uncertain records' largest magnitudes ÷
     probabilities: one for the first feature, two for the second, and so on, or twice as many by
-    groups.
+    groups. A limit that's less than generous always fails, even if every sample would meet it. It
+    may only fall short by 1e-12 of that sum.
+12. If I make the records that a refusal lists certain and change nothing else, that limit is
+    accepted. With any one of them left uncertain, it isn't.
+13. A refusal takes seconds at most for a million records, however many it lists.
 
 Rules 1 to 4 and 8 to 10 hold up to floating-point error. That includes an error of up to 1e-16 in a
 probability, for each record in the population.

@@ -133,8 +133,11 @@ fn main() {
     probability: 0.05,
   })
 
+  audit(edit invoices, limit: 0.1 * invoices.sum(invoice => invoice.dollars))
+}
+
+fn audit(edit invoices: [Invoice], limit: F64) {
   var rng = random.new(Random.bytes(8).load_le64(0))
-  limit = 0.1 * invoices.sum(invoice => invoice.dollars)
   loop {
     sample = cube.draw_within(
       invoices,
@@ -143,7 +146,13 @@ fn main() {
       [F64.infinity(), limit],  // The size has no limit, and the value has one.
       () => rng.float(),
     ) catch LimitTooTight(refusal) {
-      Console.print("The limit needs {refusal.to_make_certain.size} more invoices to be certain")
+      needed = refusal.to_make_certain.size
+      Console.print("The limit needs {needed} more invoices to be certain")
+      if needed > invoices.size / 10 {  // Decide for yourself how many you can afford.
+        Console.print("That's too many to audit, so think again about the limit")
+        return
+      }
+
       for record in refusal.to_make_certain { invoices[record].probability = 1.0 }
       continue
     }
@@ -184,7 +193,15 @@ also move the feature earlier or loosen the limit.
 
 This is decided from the records alone, so drawing again won't help. A limit under the worst case
 fails even if most samples would meet it, since keeping just those would change the probabilities.
-It fails even if all would, as with a limit of 0 on a fixed size, so give the size no limit.
+It fails even if all would, as with a limit of 0 on a fixed size.
+
+**Give no limit to a first feature that's in proportion to the probabilities.** It's reproduced
+whenever they add up to a whole number. That goes for the size, and for value if you choose invoices
+in proportion to it, as is usual in an audit.
+
+**Look at how many records a refusal lists before you make them certain,** since they'll all be in
+your sample, and it may list every one. Say that you draw 50 of 5,000 invoices in proportion to
+value. Every sample reproduces the total, yet a limit of 1% is refused, and lists all 5,000.
 
 A draw fails with `cube.BadLimit` for a limit that's negative or not a number, or that has no
 feature to match while there are records. That has the first such limit's `position`. Bad records
@@ -292,6 +309,8 @@ number gets around it is only tested.
   other or add up to nothing, units from 1e-150 to 1e150, and every outcome of small populations.
 - **Each group gets its share,** and a fixed size is met, with or without groups. Over every outcome
   of small populations, the chance that a group misses its share is under 1e-11.
+- A first feature in proportion to probabilities that add up to a whole number is reproduced, with
+  or without groups.
 - Each group's own totals are reproduced apart from its rounding, even beside far larger values.
 - Labels that aren't whole numbers form groups in the same way.
 - **A sample is within its limits,** even the tightest that are accepted, and is the same as without

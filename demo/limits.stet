@@ -10,8 +10,11 @@ fn main() {
     probability: 0.05,
   })
 
+  audit(edit invoices, limit: 0.1 * invoices.sum(invoice => invoice.dollars))
+}
+
+fn audit(edit invoices: [Invoice], limit: F64) {
   var rng = random.new(Random.bytes(8).load_le64(0))
-  limit = 0.1 * invoices.sum(invoice => invoice.dollars)
   loop {
     sample = cube.draw_within(
       invoices,
@@ -20,7 +23,13 @@ fn main() {
       [F64.infinity(), limit],  // The size has no limit, and the value has one.
       () => rng.float(),
     ) catch LimitTooTight(refusal) {
-      Console.print("The limit needs {refusal.to_make_certain.size} more invoices to be certain")
+      needed = refusal.to_make_certain.size
+      Console.print("The limit needs {needed} more invoices to be certain")
+      if needed > invoices.size / 10 {  // Decide for yourself how many you can afford.
+        Console.print("That's too many to audit, so think again about the limit")
+        return
+      }
+
       for record in refusal.to_make_certain { invoices[record].probability = 1.0 }
       continue
     }

@@ -225,6 +225,24 @@ test "making the listed records certain gets a limit accepted, and none of them 
   }
 }
 
+test "a first feature in proportion to probabilities that add up to a whole number needs no limit" (
+  seed: u32,
+  count: SomeRecords,
+  feature_count: FeatureCount,
+  is_grouped: Bool,
+) {
+  var rng = random.new(seed)
+  var rows = any_rows(edit rng, count + 1, feature_count)
+  others = math.exact_sum(rows[1..].map(one => one.probability))
+  rows[0].probability = others.floor() + 1.0 - others
+
+  unit = rng.normal() * 10.0.powi(rng.between(-100, 100))
+  for edit one in rows { one.features.insert(0, unit * one.probability) }
+  plan = Plan { labels: if is_grouped { any_labels(edit rng, rows.size) } else { none }, rows }
+  first = plan.draw([], () => rng.float()).balances[0]
+  expect first.imbalance.abs() <= 1e-10 * first.total.abs()
+}
+
 test "an auditor who raises each named invoice's probability ends up within the limit" {
   var rng = random.new(2027)
   values =

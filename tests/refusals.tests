@@ -86,3 +86,11 @@ test "a refusal may list every record, and its message only gives the count" {
     == "feature 0 can't be kept within 14775: "
       + "5000 of the records would have to be made certain, starting with record 26"
 }
+
+test "with no limit, those invoices give a sample of 50 that reproduces the total" (seed: u32) {
+  var rng = random.new(seed)
+  rows = invoices_in_proportion()
+  sample =
+    cube.draw_within(rows, one => one.probability, one => one.features, [], () => rng.float())
+  expect sample.chosen.size == 50 and sample.balances[0].imbalance.abs() < 1e-6
+}
