@@ -33,7 +33,8 @@ None.
 13. A refusal takes seconds at most for a million records, however many it lists.
 
 Rules 1 to 4 and 8 to 10 hold up to floating-point error. That includes an error of up to 1e-16 in a
-probability, for each record in the population.
+probability, for each record in the population, or 1e-15 if my random numbers have just 15 digits.
+Rule 1 needs at least that many. Coarser numbers aren't refused, since a draw can't tell.
 
 ## Other rules
 - The whole sample's size is only fixed on request, by making the probability the first feature.

@@ -40,6 +40,22 @@ sample with a simple one, and `stet run demo/main.stet` builds and runs it.
 - **Random numbers** are independent, uniform, at least 0 and below 1. A draw takes at most two per
   record, and the same records and numbers give the same sample.
 
+**Each random number needs at least 15 random decimal digits,** which `rng.float()` has. Coarser ones
+bias the sample without any failure or large imbalance, since a draw can't tell how fine its numbers
+are. With two digits, samples that should have averaged 25 invoices averaged 20.4, and had only a
+quarter of the small ones that they should.
+
+To use a printed table, join its digits, and take fresh ones for each number:
+
+```stet
+// Joins five groups of three digits, so 123, 456, 789, 012 and 345 give 0.123456789012345.
+fn join_digits(groups: [Int; 5]) -> F64 {
+  var digits = 0
+  for group in groups { digits = 1000 * digits + group }
+  F64(digits) / 1e15
+}
+```
+
 ## What you get
 | Field | What it holds |
 |-|-|
@@ -322,6 +338,8 @@ number gets around it is only tested.
   sample's chance. Nor do a feature's units or the labels' spelling.
 - Certain records use no random numbers, and don't affect which others are chosen. A draw takes at
   most two numbers for each uncertain record.
+- Numbers that are joined from 15 digits give 2,000 samples the right average size, and the right
+  share of small invoices.
 - A bad random number is refused at once, and good ones always give a sample.
 - Time grows linearly up to a million records, with even, uneven and certain probabilities,
   and with dense features, sparse groups, repeated features and outliers. By groups, it does so for
