@@ -115,6 +115,21 @@ test "by groups too, a limit of 0 is met if nothing is left to chance" {
     == GroupedSample<Int> { chosen: [], rounded: [], balances: [], groups: [] }
 }
 
+test "by groups, the first features' limits are kept with a hundred features after them" {
+  set_time_limit(120s)
+  var rng = random.new(2027)
+  rows = List.filled_by(600, _ => {
+    row(0.5, [0.5] + List.filled_by(100, _ => [1.0, -1.0][rng.below(2)]))
+  })
+
+  limits = List.filled_by(101, j => if j == 0 { 2.0 } else { 4.0 * F64(j + 1) })
+  for _ in 0..100 {
+    for feature, balance in draw_pairs(rows, limits, () => rng.float()).balances {
+      expect balance.imbalance.abs() <= limits[feature]
+    }
+  }
+}
+
 fn draw_unlabelled(rows: [Row], limits: [F64]) {
   _ = cube.draw_by_groups_within(
     rows,
