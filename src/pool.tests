@@ -1,9 +1,13 @@
 import math
 import random
-import ./fixtures { Paths, Row, any_labels, any_rows, population_of, row, vanishing_rows }
+import ./fixtures {
+  Paths, Row, any_labels, any_rows, keepable_features, population_of, row, tied_rows,
+  vanishing_rows,
+}
 
 type FewRecords = Int where 0 <= it <= 8
 type FeatureCount = Int where 0 <= it <= 5
+type ManyFeatures = Int where 0 <= it <= 30
 
 // Returns the positions of each group's records.
 fn any_groups(edit rng: random.Rng, count: Size) -> List<List<Size>> {
@@ -110,6 +114,46 @@ test "the landing keeps every share, and the earlier totals as it gives up each 
 
     for feature in 0..kept.dimension() { expect pool.keeps_total(rows, feature) }
     for group in groups { expect pool.keeps_share(rows, group) }
+  }
+}
+
+type Stopped {}
+
+// Returns the pool as its landing leaves it after each step, by stopping a copy at the next one.
+fn Pool.landing_steps(self, seed: u32) -> List<Pool> {
+  var steps = List<Pool>()
+  loop {
+    var pool = copy self, rng = random.new(seed), taken = 0
+    pool.land(chance => {
+      if taken > steps.size { fail Stopped {} }
+      taken += 1
+      rng.chance(chance)
+    }) catch _ {
+      steps.push(pool)
+      continue
+    }
+
+    return steps + [pool]
+  }
+}
+
+// This only watches the weights, and doesn't ask the landing which features it's keeping.
+test "the landing keeps each feature until no move could keep it and those before it" (
+  seed: u32,
+  count: u8,
+  feature_count: ManyFeatures,
+) {
+  var rng = random.new(seed)
+  rows = tied_rows(edit rng, Int(count) + 1, feature_count)
+  groups = any_groups(edit rng, rows.size)
+  flown = fly_all(rows, groups, chance => rng.chance(chance))
+  pools = [copy flown] + flown.landing_steps(seed)
+  var kept = feature_count
+  for step in 1..pools.size {
+    undecided = pools[step - 1].undecided()
+    movable = groups.map(group => group.filter(record => undecided.has(record)))
+    kept = min(kept, keepable_features(rows, movable))
+    for feature in 0..kept { expect pools[step].keeps_total(rows, feature) }
   }
 }
 

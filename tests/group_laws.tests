@@ -2,9 +2,12 @@
 import cube { BadRandomNumber, Balance, GroupedSample, Invalid }
 import math
 import random
-import ../src/fixtures { Row, almost_one, any_labels, any_rows, row, tied_rows, vanishing_rows }
+import ../src/fixtures {
+  Row, almost_one, any_labels, any_rows, keepable_features, row, tied_rows, vanishing_rows,
+}
 
 type FeatureCount = Int where 0 <= it <= 6
+type ManyFeatures = Int where 0 <= it <= 60
 
 fn positions(count: Size) -> List<Size> { List.filled_by(count, i => Size(i)) }
 
@@ -106,6 +109,24 @@ test "there may be more features than records" (seed: u32) {
   var rng = random.new(seed)
   (rows, labels) = (any_rows(edit rng, 12, 30), any_labels(edit rng, 12))
   expect_laws(rows, labels, draw_rows(rows, labels, () => rng.float()))
+}
+
+test "no records are rounded while they could still move without giving up a feature" (
+  seed: u32,
+  count: u8,
+  feature_count: ManyFeatures,
+) {
+  var rng = random.new(seed)
+  rows = tied_rows(edit rng, Int(count) + 1, feature_count)
+  labels = any_labels(edit rng, rows.size)
+  sample = draw_rows(rows, labels, () => rng.float())
+  expect_laws(rows, labels, sample)
+
+  rounded = sample.rounded.group_by(record => labels[record]).values()
+  expect rounded.is_empty() or keepable_features(rows, rounded) < feature_count
+  for group in sample.groups {
+    expect group.rounded.size <= 1 or keepable_features(rows, [group.rounded]) < feature_count
+  }
 }
 
 test "a group of tiny values is balanced as well as its huge neighbour" (seed: u32) {
