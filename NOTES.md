@@ -9,8 +9,9 @@ None.
 2. The chosen records, weighted by inverse probability, add up to my population's totals, apart from
    the rounding of at most one record per feature. By groups it's at most two per feature, however
    many groups there are.
-3. A feature is never given up while a less important one is still kept. The first feature is the
-   most important. By groups, the population's features are given up after the groups' own.
+3. A feature is never given up while a less important one is still kept, or before it has to be,
+   with or without groups. The first feature is the most important. By groups, the population's
+   features are given up after the groups' own.
 4. The imbalance that I'm told is the imbalance of the sample that I got, and what I'm told of each
    group is true of that sample.
 5. My sample has only my records, none of them twice, and every one whose probability is 1.
@@ -38,6 +39,8 @@ Rule 1 needs at least that many. Coarser numbers aren't refused, since a draw ca
 
 ## Other rules
 - The whole sample's size is only fixed on request, by making the probability the first feature.
+- A feature has to be given up once no move of the undecided records keeps it and those before it.
+  By groups, a move also keeps the exact expected size of each group with two or more undecided.
 - A later version needn't give the same sample for a seed.
 - Records and groups are visited in a random order, so neither a list's order nor the labels'
   spelling has any effect on which samples are likely.

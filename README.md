@@ -290,9 +290,10 @@ so to keep these rules too.
 - With n records and p features, `draw`'s walk holds at most p + 1 records at a time. It looks for a
   direction among them at most 2n times, and at most 2p more for the rounding. The time that a draw
   takes is only tested.
-- By groups, each step of the rounding gives up at most one feature. It only gives up the nth of
-  those that it's keeping once at most 2n records are undecided. That it starts by keeping them all
-  isn't proved, and the tests can miss a slip there (see REVIEWS.md).
+- By groups, the rounding starts with every feature kept, and each step gives up at most one. It
+  only gives up the nth once at most 2n records are undecided, and its search has found no move that
+  keeps it. That the search finds such a move whenever there is one, and that the move really keeps
+  those features' totals, are only tested.
 
 **Limits**
 - No sample is drawn if a limit is bad. No limit is blamed if a record has a bad probability,
@@ -304,6 +305,8 @@ so to keep these rules too.
 - A `LimitTooTight` names a record whose probability is below 1. The check picks the one that it
   measures as largest, or the first of any that tie. That it measures your feature's magnitude ÷
   probability is only tested.
+- The records that it lists all have probabilities below 1, and the check lists none twice. That
+  they're enough, and the fewest, is only tested.
 
 **Random numbers.** These rules cover the one function that takes and checks your numbers. That no
 number gets around it is only tested.
@@ -323,6 +326,9 @@ number gets around it is only tested.
 - **Totals are reproduced apart from the rounding,** to within the floating-point error above, and
   features are given up in order. The tests include ties, outliers, features that nearly repeat each
   other or add up to nothing, units from 1e-150 to 1e150, and every outcome of small populations.
+- **By groups, a feature is never given up while a less important one is kept, or before it has to
+  be.** For up to 30 features, each step of the rounding is compared with an exact count of the
+  features that could still be kept. Limits by groups are also tested with 101 features.
 - **Each group gets its share,** and a fixed size is met, with or without groups. Over every outcome
   of small populations, the chance that a group misses its share is under 1e-11.
 - A first feature in proportion to probabilities that add up to a whole number is reproduced, with

@@ -148,6 +148,11 @@ pub fn Pool.land<E>(edit self, happens: fn(F64) -> Bool fails E) fails E {
   claim terminates
   claim if succeeds { @undecided_count() == 0 }
 
+  // It starts with every feature kept, and has no other way to give one up or to move.
+  claim before Prefixes.new(_, dimension) { dimension == old @feature_count }
+  claim never uses Prefixes.shorten except [Pool.step_or_relax]
+  claim never uses Weight.shift except [Pool.step_or_relax]
+
   var kept = @prefixes()
   while not @members.is_empty() {
     decreases kept.dimension() + @members.size
@@ -168,6 +173,9 @@ fn Pool.step_or_relax<E>(edit self, edit kept: Prefixes, happens: fn(F64) -> Boo
   require kept.size() == @links.size + @members.size and @members.size > 0
   proved require @is_linked()
 
+  // The limits rely on this: at most 2n records ever move without the nth feature being kept.
+  proved require kept.dimension() == @feature_count or @members.size <= 2 * (kept.dimension() + 1)
+
   claim if succeeds { kept.size() == @links.size + @members.size and @is_linked() }
   claim if succeeds {
     kept.dimension() + @members.size < (old kept).dimension() + old @members.size
@@ -176,6 +184,11 @@ fn Pool.step_or_relax<E>(edit self, edit kept: Prefixes, happens: fn(F64) -> Boo
   // The first feature is given up with at most two records left, the second with four, and so on.
   claim if kept.dimension() < (old kept).dimension() {
     kept.dimension() == (old kept).dimension() - 1 and @members.size <= 2 * (old kept).dimension()
+  }
+
+  // A feature is only given up if no move along the links would keep it.
+  claim if (old kept).first_dependency() is some(move) and move.size <= old @links.size {
+    kept.dimension() == (old kept).dimension()
   }
 
   coefficients = kept.first_dependency() else return kept.shorten()
