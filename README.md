@@ -40,10 +40,10 @@ sample with a simple one, and `stet run demo/main.stet` builds and runs it.
 - **Random numbers** are independent, uniform, at least 0 and below 1. A draw takes at most two per
   record, and the same records and numbers give the same sample.
 
-**Each random number needs at least 15 random decimal digits,** which `rng.float()` has. Coarser ones
-bias the sample without any failure or large imbalance, since a draw can't tell how fine its numbers
-are. With two digits, samples that should have averaged 25 invoices averaged 20.4, and had only a
-quarter of the small ones that they should.
+**Each random number needs at least 15 random decimal digits,** which `rng.float()` has. Coarser
+ones bias the sample without any failure or large imbalance, since a draw can't tell how fine its
+numbers are. With two digits, samples that should have averaged 25 invoices averaged 20.4, and had
+only a quarter of the small ones that they should.
 
 To use a printed table, join its digits, and take fresh ones for each number:
 
@@ -203,9 +203,9 @@ about the most important feature whose limit is too tight:
 | `record` | The uncertain record with the largest magnitude ÷ probability in that feature, or the first of any that tie. |
 | `to_make_certain` | The fewest records that get that limit accepted once they're certain. They're ranked by magnitude ÷ probability, largest first, with ties in list order, so they begin with `record`. The message only says how many there are. |
 
-Give all the listed records a probability of 1, and that limit is accepted. With any one of them left
-as it was, it isn't. A later feature's limit may still be refused, with a list of its own. You can
-also move the feature earlier or loosen the limit.
+Give all the listed records a probability of 1, and that limit is accepted. With any one of them
+left as it was, it isn't. A later feature's limit may still be refused, with a list of its own. You
+can also move the feature earlier or loosen the limit.
 
 This is decided from the records alone, so drawing again won't help. A limit under the worst case
 fails even if most samples would meet it, since keeping just those would change the probabilities.
@@ -252,8 +252,8 @@ With hundreds of features, most of the time goes on the rounding, and a draw too
 long as one without groups.
 
 Judging limits takes one more pass over the records for each. With a million records and 3 features,
-that added about 0.05 s. A refusal also sorts the records, and took under 0.2 s for a million, however
-many it listed.
+that added about 0.05 s. A refusal also sorts the records, and took under 0.2 s for a million,
+however many it listed.
 
 ## What's proved
 The proofs cover which records a sample can name, what's refused, and that a draw ends. **Each
