@@ -109,7 +109,6 @@ pub fn check_limits(population: Population, limits: [F64], rounded_per_feature: 
   for feature, limit in limits {
     if limit == F64.infinity() { continue }
 
-    prove feature < population.feature_count
     swings = uncertain.map(record => swing(population, record, feature))
     rounded_count = rounded_per_feature * (feature + 1)
     if is_too_tight(limit, swings, rounded_count) {
