@@ -1,9 +1,7 @@
 import random
-import ./src/fixtures { Row, almost_one, any_rows, row, shuffle_numbers }
-
-fn draw_rows(rows: [Row], uniform: fn() -> F64) -> Sample {
-  draw(rows, each_row => each_row.probability, each_row => each_row.features, uniform)
-}
+import ./src/fixtures { almost_one, any_rows, shuffle_numbers }
+import ./tests/support/draws { draw_rows, no_numbers }
+import ./tests/support/rows { Row, row }
 
 // A sample, and how many random numbers it took.
 data Replay { sample: Sample, used: Int }
@@ -30,7 +28,7 @@ test "records can be of any type" (seed: u32) {
 }
 
 test "certain records are chosen without any random numbers" {
-  sample = draw_rows([row(1.0, [2.0]), row(1.0, [5.0])], () => panic("nothing is left to chance"))
+  sample = draw_rows([row(1.0, [2.0]), row(1.0, [5.0])], no_numbers)
   expect sample.chosen == [0, 1] and sample.rounded.is_empty()
   expect sample.balances == [Balance { total: 7.0, estimate: 7.0, imbalance: 0.0 }]
 }
@@ -91,7 +89,7 @@ test "a chance that's finer than the random numbers doesn't come up at either en
 
 test "a bad record is refused before any random number is used" {
   rows = [row(0.5, [1.0]), row(0.5, [1.0]), row(0.0, [1.0])]
-  expect draw_rows(rows, () => panic("it's too early")) fails Invalid.probability(2)
+  expect draw_rows(rows, no_numbers) fails Invalid.probability(2)
 }
 
 test "a bad random number is refused in the shuffle, the flight and the landing" {
@@ -199,7 +197,7 @@ test "if several records are bad, the refusal is about the first of them" {
 }
 
 fn refusal_of(rows: [Row]) -> Invalid? {
-  _ = draw_rows(rows, () => panic("a refusal uses no random numbers")) catch Invalid(e) { return e }
+  _ = draw_rows(rows, no_numbers) catch Invalid(e) { return e }
   none
 }
 

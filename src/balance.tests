@@ -1,4 +1,5 @@
-import ./fixtures { population_of, row }
+import ./fixtures { population_of }
+import /tests/support/rows { row }
 
 test "chosen records are weighted by inverse probability" {
   population = population_of([row(0.5, [3.0, 1.0]), row(0.25, [5.0, -1.0]), row(0.5, [7.0, 4.0])])

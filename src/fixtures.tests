@@ -1,14 +1,11 @@
-// Records and helpers that the tests share.
+// Made-up populations and other helpers that the tests share.
 import math
 import random
+import /tests/support/rows { Row, row }
 import ./population { Population }
 
 // The largest random number.
 pub const almost_one = 1.0 - F64.epsilon() / 2.0
-
-pub data Row { probability: F64, features: List<F64> }
-
-pub fn row(probability: F64, take features: List<F64>) -> Row { Row { probability, features } }
 
 pub fn population_of(rows: [Row]) -> Population {
   Population.of(rows, each_row => each_row.probability, each_row => each_row.features)

@@ -1,6 +1,6 @@
-import ./fixtures { Row, population_of, row }
-
-const unlimited = F64.infinity()
+import ./fixtures { population_of }
+import /tests/support/draws { unlimited }
+import /tests/support/rows { Row, row }
 
 fn too_tight(rows: [Row], limits: [F64], rounded_per_feature: Size = 1) -> LimitTooTight? {
   check_limits(population_of(rows), limits, rounded_per_feature) catch LimitTooTight(e) { return e }

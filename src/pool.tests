@@ -1,9 +1,9 @@
 import math
 import random
 import ./fixtures {
-  Paths, Row, any_labels, any_rows, keepable_features, population_of, row, tied_rows,
-  vanishing_rows,
+  Paths, any_labels, any_rows, keepable_features, population_of, tied_rows, vanishing_rows,
 }
+import /tests/support/rows { Row, positions, row }
 
 type FewRecords = Int where 0 <= it <= 8
 type FeatureCount = Int where 0 <= it <= 5
@@ -12,7 +12,7 @@ type ManyFeatures = Int where 0 <= it <= 30
 // Returns the positions of each group's records.
 fn any_groups(edit rng: random.Rng, count: Size) -> List<List<Size>> {
   labels = any_labels(edit rng, count)
-  List.filled_by(count, i => Size(i)).group_by(record => labels[record]).values()
+  positions(count).group_by(record => labels[record]).values()
 }
 
 // Pools every record of each group, as it was before any walk.

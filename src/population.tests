@@ -1,4 +1,5 @@
-import ./fixtures { population_of, row }
+import ./fixtures { population_of }
+import /tests/support/rows { row }
 
 test "each record keeps its own numbers" {
   population = population_of([row(0.5, [1.0, -2.0]), row(1.0, [0.0, 4.0])])

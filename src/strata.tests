@@ -1,6 +1,7 @@
 import math
 import random
-import ./fixtures { Paths, Row, any_labels, any_rows, population_of, vanishing_rows }
+import ./fixtures { Paths, any_labels, any_rows, population_of, vanishing_rows }
+import /tests/support/rows { Row, positions }
 
 type FewRecords = Int where 0 <= it <= 8
 type FeatureCount = Int where 0 <= it <= 3
@@ -8,7 +9,7 @@ type FeatureCount = Int where 0 <= it <= 3
 // Goes down every path, and expects each record's chance to be its probability. Returns the chance
 // that some group misses its share.
 fn chance_of_missed_share(rows: [Row], group_of: [Size]) -> F64 {
-  order = List.filled_by(rows.size, i => Size(i))
+  order = positions(rows.size)
   groups = order.group_by(record => group_of[record])
   group_count = (group_of.max() else 0) + 1
   var paths = Paths.new(), chances = List.filled(rows.size, 0.0), missed = 0.0

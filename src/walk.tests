@@ -1,12 +1,13 @@
 import math
 import random
-import ./fixtures { Paths, Row, any_rows, population_of, row, vanishing_rows }
+import ./fixtures { Paths, any_rows, population_of, vanishing_rows }
+import /tests/support/rows { Row, positions, row }
 
 type FewRecords = Int where 0 <= it <= 8
 type FeatureCount = Int where 0 <= it <= 5
 
 fn fly_in_order(rows: [Row], happens: fn(F64) -> Bool) -> Walk {
-  Walk.fly(population_of(rows), List.filled_by(rows.size, i => Size(i)), happens)
+  Walk.fly(population_of(rows), positions(rows.size), happens)
 }
 
 fn Walk.weights(self, rows: [Row]) -> List<F64> {

@@ -6,9 +6,9 @@
 // each later number makes a choice between two ways, with the lower numbers going one way.
 import cube { BadRandomNumber, Sample }
 import random
-import ../src/fixtures {
-  Row, almost_one, any_labels, any_rows, row, shuffle_numbers, vanishing_rows,
-}
+import ../src/fixtures { almost_one, any_labels, any_rows, shuffle_numbers, vanishing_rows }
+import ./support/draws { Plan }
+import ./support/rows { Row, row }
 
 type FewRecords = Int where 1 <= it <= 6
 type FeatureCount = Int where 0 <= it <= 4
@@ -19,32 +19,10 @@ const number_count = 1 << 53
 // One way that a draw can go, and some random numbers that take it there.
 data Outcome { numbers: List<F64>, sample: Sample, chance: F64 }
 
-// A label for each record, or none for a draw without groups.
-type Labels = List<Int>?
-
-fn draw_rows(rows: [Row], labels: Labels, uniform: fn() -> F64) -> Sample {
-  label_of = labels else return cube.draw(
-    rows,
-    each_row => each_row.probability,
-    each_row => each_row.features,
-    uniform,
-  )
-
-  sample = cube.draw_by_groups(
-    List.filled_by(rows.size, i => i),
-    i => label_of[i],
-    i => rows[i].probability,
-    i => rows[i].features,
-    uniform,
-  )
-
-  Sample { chosen: sample.chosen, rounded: sample.rounded, balances: sample.balances }
-}
-
 // Returns none if the draw needs more numbers than these.
-fn sample_from(rows: [Row], labels: Labels, numbers: [F64]) -> Sample? {
+fn sample_from(plan: Plan, numbers: [F64]) -> Sample? {
   var used = 0
-  draw_rows(rows, labels, () => {
+  plan.draw(() => {
     used += 1
     numbers.get(used - 1) else F64.nan()
   }) catch BadRandomNumber(_) {
@@ -53,10 +31,10 @@ fn sample_from(rows: [Row], labels: Labels, numbers: [F64]) -> Sample? {
 }
 
 // Whether the outcome stays the same when one of its numbers is replaced.
-fn Outcome.survives(self, rows: [Row], labels: Labels, at: Size, number: F64) -> Bool {
+fn Outcome.survives(self, plan: Plan, at: Size, number: F64) -> Bool {
   var numbers = @numbers
   numbers[at] = number
-  sample_from(rows, labels, numbers) == @sample
+  sample_from(plan, numbers) == @sample
 }
 
 // Returns the share of all random numbers that pass a test, which passes 0 and fails the largest.
@@ -71,19 +49,19 @@ fn share_passing(passes: fn(F64) -> Bool) -> F64 {
 }
 
 // Returns every way that a draw can go on from these numbers, which have to include the order's.
-fn outcomes_after(rows: [Row], numbers: [F64], labels: Labels = none) -> List<Outcome> {
-  if sample_from(rows, labels, numbers) is some(sample) {
+fn outcomes_after(plan: Plan, numbers: [F64]) -> List<Outcome> {
+  if sample_from(plan, numbers) is some(sample) {
     return [Outcome { numbers, sample, chance: 1.0 }]
   }
 
   // If the next number changes no outcome, its choice is too lopsided to ever go the other way.
   next = numbers.size
-  low = outcomes_after(rows, numbers + [0.0], labels)
+  low = outcomes_after(plan, numbers + [0.0])
   sensitive =
-    low.first_where(outcome => not outcome.survives(rows, labels, next, almost_one)) else return low
+    low.first_where(outcome => not outcome.survives(plan, next, almost_one)) else return low
 
-  share = share_passing(number => sensitive.survives(rows, labels, next, number))
-  scaled(low, share) + scaled(outcomes_after(rows, numbers + [almost_one], labels), 1.0 - share)
+  share = share_passing(number => sensitive.survives(plan, next, number))
+  scaled(low, share) + scaled(outcomes_after(plan, numbers + [almost_one]), 1.0 - share)
 }
 
 fn scaled(outcomes: [Outcome], share: F64) -> List<Outcome> {
@@ -91,9 +69,9 @@ fn scaled(outcomes: [Outcome], share: F64) -> List<Outcome> {
 }
 
 // Any order has to give the right probabilities, so this tries a random one.
-fn expect_stated_probabilities(edit rng: random.Rng, rows: [Row], labels: Labels = none) {
+fn expect_stated_probabilities(edit rng: random.Rng, rows: [Row], labels: List<Int>? = none) {
   uncertain = rows.count(each_row => each_row.probability < 1.0)
-  outcomes = outcomes_after(rows, List.filled_by(uncertain - 1, _ => rng.float()), labels)
+  outcomes = outcomes_after(Plan { rows, labels }, List.filled_by(uncertain - 1, _ => rng.float()))
   for record, each_row in rows {
     chance =
       outcomes.filter(outcome => outcome.sample.chosen.has(record)).sum(outcome => outcome.chance)
@@ -145,13 +123,16 @@ test "a rare record gets its chance, and so does a nearly certain one" {
 
 // Returns the chance of each sample of uncertain rows over every order that they can be visited in,
 // when they're passed to the draw in the order that `listing` gives.
-fn design(rows: [Row], listing: [Size], labels: Labels) -> Map<List<Size>, F64> {
-  listed_labels = labels.map(label_of => listing.map(record => label_of[record]))
-  listed = listing.map(record => rows[record])
+fn design(rows: [Row], listing: [Size], labels: List<Int>?) -> Map<List<Size>, F64> {
+  listed = Plan {
+    rows: listing.map(record => rows[record]),
+    labels: labels.map(label_of => listing.map(record => label_of[record])),
+  }
+
   orders = shuffle_numbers(rows.size, 0.5)
   var chances = Map<List<Size>, F64>()
   for numbers in orders {
-    for outcome in outcomes_after(listed, numbers, listed_labels) {
+    for outcome in outcomes_after(listed, numbers) {
       sample = outcome.sample.chosen.map(position => listing[position]).sorted()
       chances.get_or_insert(sample, 0.0) += outcome.chance / F64(orders.size)
     }
@@ -164,7 +145,7 @@ test "each sample is as likely however the records are listed" {
   rows = [row(0.2, [0.2, 5.0]), row(0.5, [0.5, -1.0]), row(0.6, [0.6, 2.0]), row(0.9, [0.9, 7.0])]
 
   // Swapping two records and rotating them all can make any other listing between them.
-  labels: Labels = each(none, [0, 1, 0, 1], [0, 1, 1, 2], [0, 1, 2, 3])
+  labels: List<Int>? = each(none, [0, 1, 0, 1], [0, 1, 1, 2], [0, 1, 2, 3])
   relisted = design(rows, each([1, 0, 2, 3], [1, 2, 3, 0]), labels)
   original = design(rows, [0, 1, 2, 3], labels)
   expect relisted.size == original.size
@@ -210,7 +191,7 @@ test "totals are reproduced in every outcome, however unlikely" (
     any_rows(edit rng, count, feature_count)
   }
 
-  expect_balanced(rows, outcomes_after(rows, List.filled_by(count - 1, _ => rng.float())))
+  expect_balanced(rows, outcomes_after(Plan { rows }, List.filled_by(count - 1, _ => rng.float())))
 }
 
 // The first feature ends up off by 1.2e-6 if the rare records are both chosen.
@@ -221,5 +202,5 @@ test "two rare records that cancel each other can magnify a third's rounding err
     row(3.873377382158267e-20, [0.0, -1.0]),
   ]
 
-  expect_balanced(rows, outcomes_after(rows, [almost_one, almost_one]))
+  expect_balanced(rows, outcomes_after(Plan { rows }, [almost_one, almost_one]))
 }

@@ -3,23 +3,13 @@ import cube { BadRandomNumber, Balance, GroupedSample, Invalid }
 import math
 import random
 import ../src/fixtures {
-  Row, almost_one, any_labels, any_rows, keepable_features, row, tied_rows, vanishing_rows,
+  almost_one, any_labels, any_rows, keepable_features, tied_rows, vanishing_rows,
 }
+import ./support/draws { draw_groups, draw_rows, no_numbers }
+import ./support/rows { Row, positions, row }
 
 type FeatureCount = Int where 0 <= it <= 6
 type ManyFeatures = Int where 0 <= it <= 60
-
-fn positions(count: Size) -> List<Size> { List.filled_by(count, i => Size(i)) }
-
-fn draw_rows(rows: [Row], labels: [Int], uniform: fn() -> F64) -> GroupedSample<Int> {
-  cube.draw_by_groups(
-    positions(rows.size),
-    i => labels[i],
-    i => rows[i].probability,
-    i => rows[i].features,
-    uniform,
-  )
-}
 
 // Works out some records' imbalances afresh, and expects them to be reported. Each has to be
 // explained by as many of the rounded records as `allowance` gives for its feature.
@@ -91,7 +81,7 @@ test "every group gets its share, totals are reproduced, and the report is true"
   }
 
   labels = any_labels(edit rng, rows.size)
-  expect_laws(rows, labels, draw_rows(rows, labels, () => rng.float()))
+  expect_laws(rows, labels, draw_groups(rows, labels, () => rng.float()))
 }
 
 test "the laws don't depend on the random numbers being any good" (
@@ -101,14 +91,14 @@ test "the laws don't depend on the random numbers being any good" (
   var rng = random.new(seed)
   (rows, labels) = (tied_rows(edit rng, 40, feature_count), any_labels(edit rng, 40))
   for number in [0.0, 0.5, almost_one] {
-    expect_laws(rows, labels, draw_rows(rows, labels, () => number))
+    expect_laws(rows, labels, draw_groups(rows, labels, () => number))
   }
 }
 
 test "there may be more features than records" (seed: u32) {
   var rng = random.new(seed)
   (rows, labels) = (any_rows(edit rng, 12, 30), any_labels(edit rng, 12))
-  expect_laws(rows, labels, draw_rows(rows, labels, () => rng.float()))
+  expect_laws(rows, labels, draw_groups(rows, labels, () => rng.float()))
 }
 
 test "no records are rounded while they could still move without giving up a feature" (
@@ -119,7 +109,7 @@ test "no records are rounded while they could still move without giving up a fea
   var rng = random.new(seed)
   rows = tied_rows(edit rng, Int(count) + 1, feature_count)
   labels = any_labels(edit rng, rows.size)
-  sample = draw_rows(rows, labels, () => rng.float())
+  sample = draw_groups(rows, labels, () => rng.float())
   expect_laws(rows, labels, sample)
 
   rounded = sample.rounded.group_by(record => labels[record]).values()
@@ -133,7 +123,7 @@ test "a group of tiny values is balanced as well as its huge neighbour" (seed: u
   var rng = random.new(seed)
   labels = List.filled_by(200, i => i % 2)
   rows = labels.map(label => row(0.3, [[1e-200, 1e200][label] * (1.0 + rng.float())]))
-  sample = draw_rows(rows, labels, () => rng.float())
+  sample = draw_groups(rows, labels, () => rng.float())
   expect_laws(rows, labels, sample)
   for group in sample.groups {
     expect group.balances[0].imbalance.abs() <= 0.04 * group.balances[0].total
@@ -150,7 +140,7 @@ test "with the probability as the first feature, the whole size is fixed as well
     .map(other => { row(other.probability, [other.probability] + other.features) })
 
   labels = any_labels(edit rng, rows.size)
-  sample = draw_rows(rows, labels, () => rng.float())
+  sample = draw_groups(rows, labels, () => rng.float())
   expect_laws(rows, labels, sample)
   expect sample.balances[0].total.floor()
     <= F64(sample.chosen.size)
@@ -174,7 +164,7 @@ test "neither the labels' spelling nor the features' units have any effect on th
     () => same_rng.float(),
   )
 
-  expect respelled.chosen == draw_rows(rows, labels, () => rng.float()).chosen
+  expect respelled.chosen == draw_groups(rows, labels, () => rng.float()).chosen
 }
 
 test "certain records use no random numbers, and change no other's fate" (
@@ -192,9 +182,9 @@ test "certain records use no random numbers, and change no other's fate" (
   // A draw that asked for more than two numbers per uncertain record would run out.
   var numbers = List.filled_by(2 * Int(count), _ => rng.float())
   var same_numbers = copy numbers
-  without = draw_rows(rows, labels, () => numbers.pop() else F64.nan())
+  without = draw_groups(rows, labels, () => numbers.pop() else F64.nan())
   among =
-    draw_rows(certain + rows, certain_labels + labels, () => same_numbers.pop() else F64.nan())
+    draw_groups(certain + rows, certain_labels + labels, () => same_numbers.pop() else F64.nan())
   expect same_numbers.size == numbers.size
   expect among.chosen == positions(5) + without.chosen.map(record => Size(record + 5))
 }
@@ -225,14 +215,14 @@ test "a bad random number is refused at once, wherever it comes" (seed: u32) {
   var rng = random.new(seed), used = 0
   (rows, labels) = (any_rows(edit rng, 20, 2), any_labels(edit rng, 20))
   numbers = List.filled_by(40, _ => rng.float())
-  _ = draw_rows(rows, labels, () => {
+  _ = draw_groups(rows, labels, () => {
     used += 1
     numbers[used - 1]
   })
 
   for bad_call in 1..=used {
     var calls = 0
-    expect draw_rows(rows, labels, () => {
+    expect draw_groups(rows, labels, () => {
       calls += 1
       if calls == bad_call { 1.5 } else { numbers[calls - 1] }
     }) fails BadRandomNumber { .. }
@@ -245,7 +235,7 @@ test "neighbouring groups aren't paired off with each other" {
   rows = List.filled(4, row(0.5, [0.5]))
   var rng = random.new(2027), counts = Map<List<Size>, Int>()
   for _ in 0..6000 {
-    counts.increment(draw_rows(rows, [0, 1, 2, 3], () => rng.float()).chosen)
+    counts.increment(draw_groups(rows, [0, 1, 2, 3], () => rng.float()).chosen)
   }
 
   // Each of the six pairs is expected 1000 times, with a standard error of 29.
@@ -268,20 +258,16 @@ test "it refuses what the draw without groups does, before any label or random n
   var rows = [copy sound] + List.filled_by(2, _ => (faulty[..] + [copy sound])[each(0..5)])
   rows.push(faulty[each(0..4)])
 
-  expected = refusal_of(() => {
-    _ = cube.draw(rows, each_row => each_row.probability, each_row => each_row.features, () => 0.5)
-  })
+  expected = refusal_of(() => { _ = draw_rows(rows, () => 0.5) })
 
   expect expected is not none
     and expected == refusal_of(() => {
       _ = cube.draw_by_groups(
         rows,
-        _ => too_early() > 0.5,
+        _ => no_numbers() > 0.5,
         each_row => each_row.probability,
         each_row => each_row.features,
-        too_early,
+        no_numbers,
       )
     })
 }
-
-fn too_early() -> F64 { panic("the records haven't been accepted") }

@@ -1,16 +1,8 @@
 // Examples of drawing by groups, through the public interface alone.
 import cube { Balance, Group, GroupedSample, Invalid }
 import random
-
-data Case { label: Text, probability: F64, features: List<F64> }
-
-fn case(label: Str, probability: F64, take features: List<F64>) -> Case {
-  Case { label, probability, features }
-}
-
-fn draw_cases(cases: [Case], uniform: fn() -> F64) -> GroupedSample<Text> {
-  cube.draw_by_groups(cases, one => one.label, one => one.probability, one => one.features, uniform)
-}
+import ./support/draws { draw_groups, no_numbers }
+import ./support/rows { row }
 
 fn balance(total: F64, estimate: F64) -> Balance {
   Balance { total, estimate, imbalance: estimate - total }
@@ -22,15 +14,15 @@ fn expect_share(count: Int, draws: Int, share: F64) {
 }
 
 test "no records give no groups" {
-  expect draw_cases([], () => panic("nothing is left to chance"))
+  expect draw_groups([], List<Text>(), no_numbers)
     == GroupedSample<Text> { chosen: [], rounded: [], balances: [], groups: [] }
 }
 
 test "each group gets its share without any features" (seed: u32) {
   var rng = random.new(seed)
-  cases =
-    List.filled_by(34, i => if i % 9 == 1 { case("east", 0.5, []) } else { case("west", 0.1, []) })
-  sample = draw_cases(cases, () => rng.float())
+  labels = List.filled_by(34, i => Text(if i % 9 == 1 { "east" } else { "west" }))
+  rows = labels.map(label => row(if label == "east" { 0.5 } else { 0.1 }, []))
+  sample = draw_groups(rows, labels, () => rng.float())
   expect sample.chosen.size == 5 and sample.rounded.is_empty()
   expect sample.groups.map(
     group => (group.label, group.record_count, group.share, group.chosen.size)
@@ -38,10 +30,10 @@ test "each group gets its share without any features" (seed: u32) {
 }
 
 test "the whole size is fixed even if each record has a group to itself" {
-  cases = List.filled_by(10, i => case("{i}", 0.3, [0.3]))
+  (rows, labels) = (List.filled(10, row(0.3, [0.3])), List.filled_by(10, i => "{i}"))
   var rng = random.new(2027), counts = List.filled(10, 0)
   for _ in 0..3000 {
-    sample = draw_cases(cases, () => rng.float())
+    sample = draw_groups(rows, labels, () => rng.float())
     expect sample.chosen.size == 3 and sample.groups.size == 10
     expect sample.groups.count(group => group.chosen.is_empty()) == 7
     for record in sample.chosen { counts[record] += 1 }
@@ -52,11 +44,12 @@ test "the whole size is fixed even if each record has a group to itself" {
 
 test "each group is balanced by itself" (seed: u32) {
   var rng = random.new(seed)
-  cases = ["a", "b"].flat_map(label => [1.0, 1.0, 3.0, 3.0].map(x => case(label, 0.5, [x])))
-  sample = draw_cases(cases, () => rng.float())
+  rows = [1.0, 1.0, 3.0, 3.0, 1.0, 1.0, 3.0, 3.0].map(x => row(0.5, [x]))
+  labels: List<Text> = ["a", "a", "a", "a", "b", "b", "b", "b"]
+  sample = draw_groups(rows, labels, () => rng.float())
   expect sample.balances == [balance(16.0, 16.0)] and sample.groups.size == 2
   for group in sample.groups {
-    expect group.chosen.map(record => cases[record].features[0]) == [1.0, 3.0]
+    expect group.chosen.map(record => rows[record].features[0]) == [1.0, 3.0]
     expect group.balances == [balance(8.0, 8.0)]
   }
 }
@@ -64,8 +57,9 @@ test "each group is balanced by itself" (seed: u32) {
 test "a thousand groups' errors cancel, apart from an odd one out" {
   var rng = random.new(each(1..=3))
   group_count = each(1000, 1001)
-  cases = List.filled_by(2 * group_count, i => case("{i / 2}", 0.5, [[1.0, 3.0][i % 2]]))
-  sample = draw_cases(cases, () => rng.float())
+  rows = List.filled_by(2 * group_count, i => row(0.5, [[1.0, 3.0][i % 2]]))
+  labels = List.filled_by(rows.size, i => "{i / 2}")
+  sample = draw_groups(rows, labels, () => rng.float())
   expect sample.groups.size == group_count
   for group in sample.groups {
     expect group.chosen.size == 1
@@ -82,16 +76,11 @@ test "a thousand groups' errors cancel, apart from an odd one out" {
 }
 
 test "the last feature is given up before the first, and before any group's size" {
-  cases = [
-    case("a", 0.5, [1.0, 1.0]),
-    case("a", 0.5, [0.0, 0.0]),
-    case("b", 0.5, [1.0, 0.0]),
-    case("b", 0.5, [0.0, 1.0]),
-  ]
-
+  rows = [row(0.5, [1.0, 1.0]), row(0.5, [0.0, 0.0]), row(0.5, [1.0, 0.0]), row(0.5, [0.0, 1.0])]
+  labels: List<Text> = ["a", "a", "b", "b"]
   var rng = random.new(2027), outer_count = 0
   for _ in 0..2000 {
-    sample = draw_cases(cases, () => rng.float())
+    sample = draw_groups(rows, labels, () => rng.float())
     imbalances = sample.balances.map(each_one => each_one.imbalance)
     expect sample.rounded == [0, 1, 2, 3]
     if sample.chosen == [0, 3] {
@@ -106,9 +95,10 @@ test "the last feature is given up before the first, and before any group's size
 }
 
 test "certain records count towards their group's size" {
-  cases = [case("a", 1.0, [5.0]), case("a", 0.5, [2.0]), case("b", 1.0, [7.0])]
+  rows = [row(1.0, [5.0]), row(0.5, [2.0]), row(1.0, [7.0])]
+  labels: List<Text> = ["a", "a", "b"]
   is_all = each(false, true)
-  sample = draw_cases(cases, () => if is_all { 0.5 } else { 0.5 - 1e-15 })
+  sample = draw_groups(rows, labels, () => if is_all { 0.5 } else { 0.5 - 1e-15 })
   expect sample.chosen == if is_all { [0, 1, 2] } else { [0, 2] }
   expect sample.groups == [
     Group {
@@ -131,19 +121,16 @@ test "certain records count towards their group's size" {
 }
 
 test "a refusal is about the first bad record in the whole list, and uses no random numbers" {
-  cases = [case("a", 0.5, [1.0]), case("b", 0.0, [1.0]), case("a", 0.5, [F64.infinity()])]
-  expect draw_cases(cases, () => panic("it's too early")) fails Invalid.probability(1)
+  rows = [row(0.5, [1.0]), row(0.0, [1.0]), row(0.5, [F64.infinity()])]
+  labels: List<Text> = ["a", "b", "a"]
+  expect draw_groups(rows, labels, no_numbers) fails Invalid.probability(1)
 }
 
 test "feature counts and overflow are judged across groups" {
-  expect draw_cases(
-    [case("a", 0.5, [1.0]), case("b", 0.5, [])],
-    () => 0.5,
-  ) fails Invalid.feature_count(1)
-  expect draw_cases(
-    [case("a", 0.5, [4e307]), case("b", 0.5, [4e307])],
-    () => 0.5,
-  ) fails Invalid.too_large(0)
+  labels: List<Text> = ["a", "b"]
+  (uneven, huge) = ([row(0.5, [1.0]), row(0.5, [])], [row(0.5, [4e307]), row(0.5, [4e307])])
+  expect draw_groups(uneven, labels, () => 0.5) fails Invalid.feature_count(1)
+  expect draw_groups(huge, labels, () => 0.5) fails Invalid.too_large(0)
 }
 
 type Parity = even | odd

@@ -2,13 +2,11 @@
 import cube { Sample }
 import math
 import random
-import ../src/fixtures { Row, almost_one, any_rows, awkward_rows, row, tied_rows, vanishing_rows }
+import ../src/fixtures { almost_one, any_rows, awkward_rows, tied_rows, vanishing_rows }
+import ./support/draws { draw_rows }
+import ./support/rows { Row, row }
 
 type FeatureCount = Int where 0 <= it <= 6
-
-fn draw_rows(rows: [Row], uniform: fn() -> F64) -> Sample {
-  cube.draw(rows, each_row => each_row.probability, each_row => each_row.features, uniform)
-}
 
 // Works out each imbalance afresh, and expects it to be reported and explained by the rounding.
 fn expect_balanced(rows: [Row], sample: Sample) {

@@ -2,15 +2,12 @@
 import cube { LimitTooTight, Sample }
 import math
 import random
-import ../src/fixtures { Row, almost_one, any_labels, any_rows, row, tied_rows, vanishing_rows }
+import ../src/fixtures { almost_one, any_labels, any_rows, tied_rows, vanishing_rows }
+import ./support/draws { Plan, draw_groups, draw_groups_within, no_numbers, unlimited }
+import ./support/rows { positions, row }
 
 type FeatureCount = Int where 0 <= it <= 6
 type SomeRecords = Int where 0 <= it <= 40
-
-const unlimited = F64.infinity()
-
-// The rows have labels if they're drawn by groups.
-data Plan { rows: List<Row>, labels: List<Int>? }
 
 fn any_plan(edit rng: random.Rng, count: Size, feature_count: Size, is_grouped: Bool) -> Plan {
   var rows = if rng.chance(0.25) {
@@ -26,36 +23,13 @@ fn any_plan(edit rng: random.Rng, count: Size, feature_count: Size, is_grouped: 
   Plan { labels: if is_grouped { any_labels(edit rng, rows.size) } else { none }, rows }
 }
 
-fn Plan.positions(self) -> List<Size> { List.filled_by(@rows.size, i => Size(i)) }
-
-fn Plan.draw(self, limits: [F64], uniform: fn() -> F64) -> Sample {
-  labels = @labels else return cube.draw_within(
-    @rows,
-    one => one.probability,
-    one => one.features,
-    limits,
-    uniform,
-  )
-
-  sample = cube.draw_by_groups_within(
-    @positions(),
-    i => labels[i],
-    i => @rows[i].probability,
-    i => @rows[i].features,
-    limits,
-    uniform,
-  )
-
-  Sample { chosen: sample.chosen, rounded: sample.rounded, balances: sample.balances }
-}
-
 fn Plan.weighted(self, record: Size, feature: Size) -> F64 {
   @rows[record].features[feature] / @rows[record].probability
 }
 
 // Returns the uncertain records by descending magnitude ÷ probability, with ties in list order.
 fn Plan.ranked(self, feature: Size) -> List<Size> {
-  uncertain = @positions().filter(record => @rows[record].probability < 1.0)
+  uncertain = positions(@rows.size).filter(record => @rows[record].probability < 1.0)
   uncertain.sorted_by(record => -@weighted(record, feature).abs())
 }
 
@@ -83,8 +57,8 @@ test "generous limits give the same sample from the same random numbers" (
   var rng = random.new(seed)
   plan = any_plan(edit rng, count, feature_count, is_grouped: false)
   var same_rng = copy rng
-  expect plan.draw(plan.generous_limits(), () => rng.float())
-    == cube.draw(plan.rows, one => one.probability, one => one.features, () => same_rng.float())
+  expect plan.draw_within(plan.generous_limits(), () => rng.float())
+    == plan.draw(() => same_rng.float())
   expect rng.float() == same_rng.float()
 }
 
@@ -97,23 +71,8 @@ test "by groups too, generous limits give the same sample from the same random n
   plan = any_plan(edit rng, count, feature_count, is_grouped: true)
   (rows, labels) = (plan.rows, plan.labels else panic("it's grouped"))
   var same_rng = copy rng
-  limited = cube.draw_by_groups_within(
-    plan.positions(),
-    i => labels[i],
-    i => rows[i].probability,
-    i => rows[i].features,
-    plan.generous_limits(),
-    () => rng.float(),
-  )
-
-  expect limited == cube.draw_by_groups(
-    plan.positions(),
-    i => labels[i],
-    i => rows[i].probability,
-    i => rows[i].features,
-    () => same_rng.float(),
-  )
-
+  expect draw_groups_within(rows, labels, plan.generous_limits(), () => rng.float())
+    == draw_groups(rows, labels, () => same_rng.float())
   expect rng.float() == same_rng.float()
 }
 
@@ -142,7 +101,7 @@ test "a draw fails just for its first limit that isn't generous, and uses no ran
   (limits, generous) = (plan.any_limits(edit rng), plan.generous_limits())
   tight = List.filled_by(limits.size, i => limits[i] < generous[i]).find(true)
   if tight is some(feature) {
-    expect plan.draw(limits, () => panic("it's too early")) fails LimitTooTight(refusal)
+    expect plan.draw_within(limits, no_numbers) fails LimitTooTight(refusal)
       and refusal == LimitTooTight {
         feature,
         limit: limits[feature],
@@ -150,7 +109,7 @@ test "a draw fails just for its first limit that isn't generous, and uses no ran
         to_make_certain: plan.shortest_start(feature, limits[feature]),
       }
   } else {
-    expect plan.draw(limits, () => rng.float()) succeeds
+    expect plan.draw_within(limits, () => rng.float()) succeeds
   }
 }
 
@@ -174,7 +133,7 @@ test "no sample is further off than the tightest limits that are accepted" (
   plan = any_plan(edit rng, count, feature_count, is_grouped)
   limits = List.filled_by(feature_count, feature => plan.tightest_limit(feature))
   for _ in 0..5 {
-    plan.expect_within(limits, plan.draw(limits, () => rng.float()))
+    plan.expect_within(limits, plan.draw_within(limits, () => rng.float()))
   }
 }
 
@@ -193,7 +152,7 @@ fn Plan.accepts(self, feature: Size, limit: F64) -> Bool { @refusal(feature, lim
 
 // Limits just this feature. A bad random number ends an accepted draw early.
 fn Plan.refusal(self, feature: Size, limit: F64) -> LimitTooTight? {
-  _ = @draw(List.filled(feature, unlimited) + [limit], () => F64.nan()) catch e {
+  _ = @draw_within(List.filled(feature, unlimited) + [limit], () => F64.nan()) catch e {
     if e is LimitTooTight(refusal) { return refusal }
   }
 
@@ -212,8 +171,8 @@ test "making the listed records certain gets a limit accepted, and none of them 
   for feature in 0..feature_count {
     // The last bit of this limit decides whether some records would be enough.
     share = rng.float()
-    edge =
-      plan.with_certain(plan.positions().filter(_ => rng.chance(share))).tightest_limit(feature)
+    edge = plan.with_certain(positions(plan.rows.size).filter(_ => rng.chance(share)))
+      .tightest_limit(feature)
     for limit in [edge, edge * almost_one, edge * rng.float(), 0.0] {
       refusal = plan.refusal(feature, limit) else continue
       listed = refusal.to_make_certain
@@ -239,7 +198,7 @@ test "a first feature in proportion to probabilities that add up to a whole numb
   unit = rng.normal() * 10.0.powi(rng.between(-100, 100))
   for edit one in rows { one.features.insert(0, unit * one.probability) }
   plan = Plan { labels: if is_grouped { any_labels(edit rng, rows.size) } else { none }, rows }
-  first = plan.draw([], () => rng.float()).balances[0]
+  first = plan.draw_within([], () => rng.float()).balances[0]
   expect first.imbalance.abs() <= 1e-10 * first.total.abs()
 }
 
@@ -253,7 +212,7 @@ test "an auditor who raises each named invoice's probability ends up within the 
 
   var raised = List<Size>()
   for _ in 0..10 {
-    sample = plan.draw(limits, () => rng.float()) catch LimitTooTight(refusal) {
+    sample = plan.draw_within(limits, () => rng.float()) catch LimitTooTight(refusal) {
       plan.rows[refusal.record].probability = 1.0
       raised.push(refusal.record)
       continue
@@ -273,7 +232,7 @@ test "the samples that come within a limit still honour each probability" {
   limit = each(20.0, 85.0, 90.0, 102.0)
   var rng = random.new(2027), given = 0.0, counts = List.filled(4, 0.0)
   for _ in 0..3000 {
-    sample = plan.draw([limit], () => rng.float()) catch LimitTooTight(_) { continue }
+    sample = plan.draw_within([limit], () => rng.float()) catch LimitTooTight(_) { continue }
     given += 1.0
     for record in sample.chosen { counts[record] += 1.0 }
   }

@@ -1,18 +1,11 @@
 // Examples of drawing within limits, through the public interface alone.
 import cube { BadLimit, Balance, GroupedSample, Invalid, LimitTooTight, Sample }
 import random
-import ../src/fixtures { Row, row }
-
-const unlimited = F64.infinity()
-
-fn draw_rows(rows: [Row], limits: [F64], uniform: fn() -> F64) -> Sample {
-  cube.draw_within(rows, one => one.probability, one => one.features, limits, uniform)
-}
-
-fn too_early() -> F64 { panic("it's too early") }
+import ./support/draws { draw_groups_within, draw_rows, draw_rows_within, no_numbers, unlimited }
+import ./support/rows { Row, row }
 
 fn too_tight(rows: [Row], limits: [F64]) -> LimitTooTight? {
-  _ = draw_rows(rows, limits, too_early) catch LimitTooTight(refusal) { return refusal }
+  _ = draw_rows_within(rows, limits, no_numbers) catch LimitTooTight(refusal) { return refusal }
   none
 }
 
@@ -23,11 +16,10 @@ fn three_tens(feature_count: Size) -> List<Row> {
 test "a generous limit gives the sample that no limit does" (seed: u32) {
   var rng = random.new(seed), same_rng = random.new(seed)
   rows = three_tens(1)
-  sample = draw_rows(rows, [20.0], () => rng.float())
+  sample = draw_rows_within(rows, [20.0], () => rng.float())
   expect sample.chosen.size == 1 or sample.chosen.size == 2
   expect sample.balances[0].total == 30.0 and sample.balances[0].imbalance.abs() == 10.0
-  expect sample
-    == cube.draw(rows, one => one.probability, one => one.features, () => same_rng.float())
+  expect sample == draw_rows(rows, () => same_rng.float())
 }
 
 test "a limit that no sample meets is too tight" {
@@ -39,7 +31,7 @@ fn beside_a_certain_million() -> List<Row> { [row(1.0, [1e6]), row(0.5, [2.0]), 
 
 test "a certain record doesn't count against a limit, and isn't named" (seed: u32) {
   var rng = random.new(seed)
-  sample = draw_rows(beside_a_certain_million(), [12.0], () => rng.float())
+  sample = draw_rows_within(beside_a_certain_million(), [12.0], () => rng.float())
   expect sample.chosen.has(0) and [4.0, 8.0].has(sample.balances[0].imbalance.abs())
   expect too_tight(beside_a_certain_million(), [3.0])
     == LimitTooTight { feature: 0, limit: 3.0, record: 2, to_make_certain: [2, 1] }
@@ -59,44 +51,37 @@ test "the most important feature whose limit is too tight is named" {
 test "features past the end of the list have no limit" (seed: u32) {
   var rng = random.new(seed)
   for count in [3, 1, 0] {
-    expect draw_rows(three_tens(3), [20.0, 40.0, 60.0][..count], () => rng.float()) succeeds
+    expect draw_rows_within(three_tens(3), [20.0, 40.0, 60.0][..count], () => rng.float()) succeeds
   }
 }
 
 test "a limit of 0 is met if nothing is left to chance" {
-  sample = draw_rows([row(1.0, [5.0]), row(1.0, [7.0])], [0.0], too_early)
+  sample = draw_rows_within([row(1.0, [5.0]), row(1.0, [7.0])], [0.0], no_numbers)
   expect sample.chosen == [0, 1]
   expect sample.balances == [Balance { total: 12.0, estimate: 12.0, imbalance: 0.0 }]
-  expect draw_rows([], [0.0, 0.0], too_early) == Sample { chosen: [], rounded: [], balances: [] }
+  expect draw_rows_within([], [0.0, 0.0], no_numbers)
+    == Sample { chosen: [], rounded: [], balances: [] }
 }
 
 test "a bad limit is refused after any bad record, and before any random number is used" {
   cases: List<(List<F64>, Size)> = [([-1.0], 0), ([F64.nan()], 0), ([20.0, 20.0], 1)]
   (limits, position) = cases[each(0..3)]
   var rows = three_tens(1)
-  expect draw_rows(rows, limits, too_early) fails BadLimit(refusal) and refusal.position == position
+  expect draw_rows_within(rows, limits, no_numbers) fails BadLimit(refusal)
+    and refusal.position == position
 
   rows[1].probability = 0.0
-  expect draw_rows(rows, limits, too_early) fails Invalid.probability(1)
+  expect draw_rows_within(rows, limits, no_numbers) fails Invalid.probability(1)
 }
 
-// Each pair of rows is a group.
-fn draw_pairs(rows: [Row], limits: [F64], uniform: fn() -> F64) -> GroupedSample<Int> {
-  cube.draw_by_groups_within(
-    List.filled_by(rows.size, i => i),
-    i => i / 2,
-    i => rows[i].probability,
-    i => rows[i].features,
-    limits,
-    uniform,
-  )
-}
+// Labels that put each pair of rows in a group.
+fn pairs(count: Size) -> List<Int> { List.filled_by(count, i => i / 2) }
 
 fn ones_and_threes() -> List<Row> { List.filled_by(2002, i => row(0.5, [[1.0, 3.0][i % 2]])) }
 
 test "by groups, a generous limit doesn't grow with their number" {
   var rng = random.new(each(1..=5))
-  sample = draw_pairs(ones_and_threes(), [12.0], () => rng.float())
+  sample = draw_groups_within(ones_and_threes(), pairs(2002), [12.0], () => rng.float())
   expect sample.groups.size == 1001 and sample.groups.all(group => group.chosen.size == 1)
   expect sample.balances[0].total == 4004.0 and sample.balances[0].imbalance.abs() == 2.0
 }
@@ -104,14 +89,17 @@ test "by groups, a generous limit doesn't grow with their number" {
 test "by groups, a limit that's too tight names a record by its place in the whole list" {
   ones = List.filled_by(1001, i => Size(2 * i))
   threes = List.filled_by(1001, i => Size(2 * i + 1))
-  expect draw_pairs(ones_and_threes(), [1.0], too_early) fails LimitTooTight(refusal)
+  expect draw_groups_within(ones_and_threes(), pairs(2002), [1.0], no_numbers) fails LimitTooTight(
+    refusal
+  )
     and refusal
       == LimitTooTight { feature: 0, limit: 1.0, record: 1, to_make_certain: threes + ones }
 }
 
 test "by groups too, a limit of 0 is met if nothing is left to chance" {
-  expect draw_pairs([row(1.0, [5.0]), row(1.0, [7.0])], [0.0], too_early).chosen == [0, 1]
-  expect draw_pairs([], [0.0, 0.0], too_early)
+  expect draw_groups_within([row(1.0, [5.0]), row(1.0, [7.0])], pairs(2), [0.0], no_numbers).chosen
+    == [0, 1]
+  expect draw_groups_within([], pairs(0), [0.0, 0.0], no_numbers)
     == GroupedSample<Int> { chosen: [], rounded: [], balances: [], groups: [] }
 }
 
@@ -124,7 +112,12 @@ test "by groups, the first features' limits are kept with a hundred features aft
 
   limits = List.filled_by(101, j => if j == 0 { 2.0 } else { 4.0 * F64(j + 1) })
   for _ in 0..100 {
-    for feature, balance in draw_pairs(rows, limits, () => rng.float()).balances {
+    for feature, balance in draw_groups_within(
+      rows,
+      pairs(600),
+      limits,
+      () => rng.float(),
+    ).balances {
       expect balance.imbalance.abs() <= limits[feature]
     }
   }
@@ -133,11 +126,11 @@ test "by groups, the first features' limits are kept with a hundred features aft
 fn draw_unlabelled(rows: [Row], limits: [F64]) {
   _ = cube.draw_by_groups_within(
     rows,
-    _ => too_early() > 0.5,
+    _ => no_numbers() > 0.5,
     one => one.probability,
     one => one.features,
     limits,
-    too_early,
+    no_numbers,
   )
 }
 

@@ -1,7 +1,8 @@
 // Compares the walk with a plain version of the cube method, which moves probabilities and not
 // weights, and finds each direction from scratch in exact whole numbers.
 import random
-import ../src/fixtures { Paths, Row, population_of, tied_rows }
+import ../src/fixtures { Paths, population_of, tied_rows }
+import ./support/rows { Row, positions }
 import ../src/walk { Walk }
 
 type FewRecords = Int where 0 <= it <= 8
@@ -70,7 +71,7 @@ fn reach(current: [F64], direction: [F64]) -> F64 {
 
 fn real_design(rows: [Row]) -> Design {
   var design = Design(), paths = Paths.new()
-  order = List.filled_by(rows.size, i => Size(i))
+  order = positions(rows.size)
   loop {
     var cube_walk = Walk.fly(population_of(rows), order, chance => paths.happens(chance))
     cube_walk.land(chance => paths.happens(chance))

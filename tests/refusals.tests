@@ -1,36 +1,14 @@
 // Examples of the records that a refusal lists, through the public interface alone.
 import cube { LimitTooTight }
 import random
-import ../src/fixtures { Row, row }
-
-const unlimited = F64.infinity()
+import ./support/draws { Plan, draw_rows_within, unlimited }
+import ./support/rows { Row, positions, row }
 
 // Returns none if the draw gives a sample. By groups, the rows are all in one.
 fn refusal_of(rows: [Row], limits: [F64], is_grouped: Bool = false) -> LimitTooTight? {
   var rng = random.new(2027)
-  if is_grouped {
-    _ = cube.draw_by_groups_within(
-      rows,
-      _ => 0,
-      one => one.probability,
-      one => one.features,
-      limits,
-      () => rng.float(),
-    ) catch LimitTooTight(refusal) {
-      return refusal
-    }
-  } else {
-    _ = cube.draw_within(
-      rows,
-      one => one.probability,
-      one => one.features,
-      limits,
-      () => rng.float(),
-    ) catch LimitTooTight(refusal) {
-      return refusal
-    }
-  }
-
+  plan = Plan { rows, labels: if is_grouped { List.filled(rows.size, 0) } else { none } }
+  _ = plan.draw_within(limits, () => rng.float()) catch LimitTooTight(refusal) { return refusal }
   none
 }
 
@@ -81,7 +59,7 @@ fn invoices_in_proportion() -> List<Row> {
 
 test "a refusal may list every record, and its message only gives the count" {
   refusal = refusal_of(invoices_in_proportion(), [14_775.0]) else panic("it isn't generous")
-  expect refusal.to_make_certain.sorted() == List.filled_by(5000, i => Size(i))
+  expect refusal.to_make_certain.sorted() == positions(5000)
   expect "{refusal}"
     == "feature 0 can't be kept within 14775: "
       + "5000 of the records would have to be made certain, starting with record 26"
@@ -90,7 +68,6 @@ test "a refusal may list every record, and its message only gives the count" {
 test "with no limit, those invoices give a sample of 50 that reproduces the total" (seed: u32) {
   var rng = random.new(seed)
   rows = invoices_in_proportion()
-  sample =
-    cube.draw_within(rows, one => one.probability, one => one.features, [], () => rng.float())
+  sample = draw_rows_within(rows, [], () => rng.float())
   expect sample.chosen.size == 50 and sample.balances[0].imbalance.abs() < 1e-6
 }
