@@ -187,18 +187,18 @@ test "if several records are bad, the refusal is about the first of them" {
   })
 
   first = faults.find_where(fault => fault != :sound) else 0
-  match faults[first] {
-    :sound => expect draw_rows(rows, () => 0.5) succeeds
-    :probability => expect refusal_of(rows) == :probability(first + 1)
-    :feature_count => expect refusal_of(rows) == :feature_count(first + 1)
-    :not_finite => expect refusal_of(rows) == :not_finite(first + 1, 1)
-    :too_large => expect refusal_of(rows) == :too_large(1)
+  expected: Invalid = match faults[first] {
+    :sound => {
+      expect draw_rows(rows, () => 0.5) succeeds
+      return
+    }
+    :probability => :probability(first + 1)
+    :feature_count => :feature_count(first + 1)
+    :not_finite => :not_finite(first + 1, 1)
+    :too_large => :too_large(1)
   }
-}
 
-fn refusal_of(rows: [Row]) -> Invalid? {
-  _ = draw_rows(rows, no_numbers) catch Invalid(e) { return e }
-  none
+  expect draw_rows(rows, no_numbers) fails Invalid(refusal) and refusal == expected
 }
 
 test "a feature at the limit of 1e308 gives finite totals, and one just over it is refused" {
@@ -207,5 +207,5 @@ test "a feature at the limit of 1e308 gives finite totals, and one just over it 
   outcome = draw_rows(rows, () => number).balances[0]
   expect outcome.total == (1.0 + sign) * (1e308 / 4.0)
   expect outcome.estimate.is_finite() and outcome.imbalance == outcome.estimate - outcome.total
-  expect refusal_of(rows + [row(1.0, [1e293])]) == :too_large(0)
+  expect draw_rows(rows + [row(1.0, [1e293])], no_numbers) fails Invalid.too_large(0)
 }

@@ -1,11 +1,6 @@
 import ./fixtures { population_of }
-import /tests/support/draws { unlimited }
-import /tests/support/rows { Row, row }
-
-fn too_tight(rows: [Row], limits: [F64], rounded_per_feature: Size = 1) -> LimitTooTight? {
-  check_limits(population_of(rows), limits, rounded_per_feature) catch LimitTooTight(e) { return e }
-  none
-}
+import /tests/support/draws { Plan, unlimited }
+import /tests/support/rows { row }
 
 test "a limit has to cover the largest swing, or two for the second feature, or twice as many" {
   // The swings are 4, 32, 1, 16, 2 and 8.
@@ -13,18 +8,19 @@ test "a limit has to cover the largest swing, or two for the second feature, or 
     ((probability, value)) => row(probability, List.filled(4, value))
   )
 
-  (per_feature, feature) = (each(1, 2), each(0..4))
-  worst = [[32.0, 48.0, 56.0, 60.0], [48.0, 60.0, 63.0, 63.0]][per_feature - 1][feature]
+  (is_grouped, feature) = (each(false, true), each(0..4))
+  plan = Plan.of(rows, is_grouped)
+  worst = [[32.0, 48.0, 56.0, 60.0], [48.0, 60.0, 63.0, 63.0]][Int(is_grouped)][feature]
   earlier = List.filled(feature, unlimited)
-  expect too_tight(rows, earlier + [worst], per_feature) is none
-  expect too_tight(rows, earlier + [worst - 1e-9], per_feature)
+  expect plan.too_tight(earlier + [worst]) is none
+  expect plan.too_tight(earlier + [worst - 1e-9])
     == LimitTooTight { feature, limit: worst - 1e-9, record: 1, to_make_certain: [1] }
 }
 
 test "a limit isn't too tight just because its caller rounded the sum differently" {
   rows = [0.7, 0.2, 0.1].map(value => row(0.5, [0.0, 0.0, value / 2.0]))
   expect 0.7 + 0.2 + 0.1 < math.exact_sum([0.7, 0.2, 0.1])
-  expect too_tight(rows, [0.0, 0.0, 0.7 + 0.2 + 0.1]) is none
+  expect Plan.of(rows).too_tight([0.0, 0.0, 0.7 + 0.2 + 0.1]) is none
 }
 
 test "the first uncertain record with the widest swing in that feature is named" {
@@ -35,23 +31,24 @@ test "the first uncertain record with the widest swing in that feature is named"
     row(0.5, [0.0, 4.0]),
   ]
 
-  expect too_tight(rows, [unlimited, 1.0])
+  expect Plan.of(rows).too_tight([unlimited, 1.0])
     == LimitTooTight { feature: 1, limit: 1.0, record: 2, to_make_certain: [2, 3, 1] }
-  expect too_tight(rows, [2.0, 1.0])
+  expect Plan.of(rows).too_tight([2.0, 1.0])
     == LimitTooTight { feature: 0, limit: 2.0, record: 1, to_make_certain: [1] }
 }
 
 test "a limit of 0 is accepted just when no uncertain record has any of the feature" {
   zero = each(0.0, -0.0)
   rows = [row(1.0, [5.0, 5.0]), row(0.5, [0.0, F64.from_bits(1)])]
-  expect too_tight(rows, [zero]) is none and too_tight(rows[..1], [zero, zero]) is none
-  expect too_tight(rows, [zero, zero])
+  expect Plan.of(rows).too_tight([zero]) is none
+    and Plan.of(rows[..1]).too_tight([zero, zero]) is none
+  expect Plan.of(rows).too_tight([zero, zero])
     == LimitTooTight { feature: 1, limit: 0.0, record: 1, to_make_certain: [1] }
 }
 
 test "the largest features that are allowed don't overflow" {
-  rows = List.filled(2, row(0.5, [1e308 / 4.0]))
-  expect too_tight(rows, [1e308], 2) is none and too_tight(rows, [0.9e308], 2) is not none
+  plan = Plan.of(List.filled(2, row(0.5, [1e308 / 4.0])), is_grouped: true)
+  expect plan.too_tight([1e308]) is none and plan.too_tight([0.9e308]) is not none
 }
 
 test "the first bad limit is refused, even after one that's too tight" {

@@ -5,7 +5,7 @@ import random
 import ../src/fixtures {
   almost_one, any_labels, any_rows, keepable_features, tied_rows, vanishing_rows,
 }
-import ./support/draws { draw_groups, draw_rows, no_numbers }
+import ./support/draws { draw_groups, draw_rows, no_label, no_numbers }
 import ./support/rows { Row, positions, row }
 
 type FeatureCount = Int where 0 <= it <= 6
@@ -242,7 +242,7 @@ test "neighbouring groups aren't paired off with each other" {
   expect counts.size == 6 and counts.all((_, count) => (count - 1000).abs() <= 116)
 }
 
-fn refusal_of(attempt: fn() fails Invalid | BadRandomNumber) -> Invalid? {
+fn invalid_from(attempt: fn() fails Invalid | BadRandomNumber) -> Invalid? {
   attempt() catch Invalid(refusal) { return refusal }
   none
 }
@@ -258,13 +258,13 @@ test "it refuses what the draw without groups does, before any label or random n
   var rows = [copy sound] + List.filled_by(2, _ => (faulty[..] + [copy sound])[each(0..5)])
   rows.push(faulty[each(0..4)])
 
-  expected = refusal_of(() => { _ = draw_rows(rows, () => 0.5) })
+  expected = invalid_from(() => { _ = draw_rows(rows, () => 0.5) })
 
   expect expected is not none
-    and expected == refusal_of(() => {
+    and expected == invalid_from(() => {
       _ = cube.draw_by_groups(
         rows,
-        _ => no_numbers() > 0.5,
+        _ => no_label(),
         each_row => each_row.probability,
         each_row => each_row.features,
         no_numbers,

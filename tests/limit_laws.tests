@@ -148,15 +148,15 @@ fn Plan.tightest_limit(self, feature: Size) -> F64 {
   F64.from_bits(low)
 }
 
-fn Plan.accepts(self, feature: Size, limit: F64) -> Bool { @refusal(feature, limit) is none }
+fn limit_on(feature: Size, limit: F64) -> List<F64> { List.filled(feature, unlimited) + [limit] }
 
-// Limits just this feature. A bad random number ends an accepted draw early.
-fn Plan.refusal(self, feature: Size, limit: F64) -> LimitTooTight? {
-  _ = @draw_within(List.filled(feature, unlimited) + [limit], () => F64.nan()) catch e {
-    if e is LimitTooTight(refusal) { return refusal }
+// A bad random number ends an accepted draw early.
+fn Plan.accepts(self, feature: Size, limit: F64) -> Bool {
+  _ = @draw_within(limit_on(feature, limit), () => F64.nan()) catch e {
+    return e is not LimitTooTight(_)
   }
 
-  none
+  true
 }
 
 // This knows nothing of the ranking, or of which limits should be accepted.
@@ -174,7 +174,7 @@ test "making the listed records certain gets a limit accepted, and none of them 
     edge = plan.with_certain(positions(plan.rows.size).filter(_ => rng.chance(share)))
       .tightest_limit(feature)
     for limit in [edge, edge * almost_one, edge * rng.float(), 0.0] {
-      refusal = plan.refusal(feature, limit) else continue
+      refusal = plan.too_tight(limit_on(feature, limit)) else continue
       listed = refusal.to_make_certain
       expect plan.with_certain(listed).accepts(feature, limit)
       for i in 0..listed.size {

@@ -1,13 +1,10 @@
 // Examples of drawing within limits, through the public interface alone.
 import cube { BadLimit, Balance, GroupedSample, Invalid, LimitTooTight, Sample }
 import random
-import ./support/draws { draw_groups_within, draw_rows, draw_rows_within, no_numbers, unlimited }
-import ./support/rows { Row, row }
-
-fn too_tight(rows: [Row], limits: [F64]) -> LimitTooTight? {
-  _ = draw_rows_within(rows, limits, no_numbers) catch LimitTooTight(refusal) { return refusal }
-  none
+import ./support/draws {
+  Plan, draw_groups_within, draw_rows, draw_rows_within, no_label, no_numbers, unlimited,
 }
+import ./support/rows { Row, row }
 
 fn three_tens(feature_count: Size) -> List<Row> {
   List.filled(3, row(0.5, List.filled(feature_count, 10.0)))
@@ -23,7 +20,7 @@ test "a generous limit gives the sample that no limit does" (seed: u32) {
 }
 
 test "a limit that no sample meets is too tight" {
-  expect too_tight(three_tens(1), [9.0])
+  expect Plan.of(three_tens(1)).too_tight([9.0])
     == LimitTooTight { feature: 0, limit: 9.0, record: 0, to_make_certain: [0, 1, 2] }
 }
 
@@ -33,18 +30,18 @@ test "a certain record doesn't count against a limit, and isn't named" (seed: u3
   var rng = random.new(seed)
   sample = draw_rows_within(beside_a_certain_million(), [12.0], () => rng.float())
   expect sample.chosen.has(0) and [4.0, 8.0].has(sample.balances[0].imbalance.abs())
-  expect too_tight(beside_a_certain_million(), [3.0])
+  expect Plan.of(beside_a_certain_million()).too_tight([3.0])
     == LimitTooTight { feature: 0, limit: 3.0, record: 2, to_make_certain: [2, 1] }
 }
 
 // The samples that are off by only 4 have both uncertain records, or neither.
 test "a limit that only some samples meet is too tight, whatever the random numbers" {
-  expect too_tight(beside_a_certain_million(), [5.0])
+  expect Plan.of(beside_a_certain_million()).too_tight([5.0])
     == LimitTooTight { feature: 0, limit: 5.0, record: 2, to_make_certain: [2] }
 }
 
 test "the most important feature whose limit is too tight is named" {
-  expect too_tight(three_tens(3), [unlimited, 5.0, 5.0])
+  expect Plan.of(three_tens(3)).too_tight([unlimited, 5.0, 5.0])
     == LimitTooTight { feature: 1, limit: 5.0, record: 0, to_make_certain: [0, 1, 2] }
 }
 
@@ -126,7 +123,7 @@ test "by groups, the first features' limits are kept with a hundred features aft
 fn draw_unlabelled(rows: [Row], limits: [F64]) {
   _ = cube.draw_by_groups_within(
     rows,
-    _ => no_numbers() > 0.5,
+    _ => no_label(),
     one => one.probability,
     one => one.features,
     limits,

@@ -4,14 +4,6 @@ import random
 import ./support/draws { Plan, draw_rows_within, unlimited }
 import ./support/rows { Row, positions, row }
 
-// Returns none if the draw gives a sample. By groups, the rows are all in one.
-fn refusal_of(rows: [Row], limits: [F64], is_grouped: Bool = false) -> LimitTooTight? {
-  var rng = random.new(2027)
-  plan = Plan { rows, labels: if is_grouped { List.filled(rows.size, 0) } else { none } }
-  _ = plan.draw_within(limits, () => rng.float()) catch LimitTooTight(refusal) { return refusal }
-  none
-}
-
 fn listing(feature: Size, limit: F64, records: [Size]) -> LimitTooTight {
   LimitTooTight { feature, limit, record: records[0], to_make_certain: records }
 }
@@ -22,34 +14,34 @@ fn beside_a_certain_thousand() -> List<Row> {
 
 test "a tighter limit lists more records, largest first, with ties in list order" {
   rows = beside_a_certain_thousand()
-  expect refusal_of(rows, [16.0]) is none
-  expect refusal_of(rows, [10.0]) == listing(0, 10.0, [1, 3])
-  expect refusal_of(rows, [9.0]) == listing(0, 9.0, [1, 3, 2])
-  expect refusal_of(rows, [0.0]) == listing(0, 0.0, [1, 3, 2, 0, 4])
+  expect Plan.of(rows).too_tight([16.0]) is none
+  expect Plan.of(rows).too_tight([10.0]) == listing(0, 10.0, [1, 3])
+  expect Plan.of(rows).too_tight([9.0]) == listing(0, 9.0, [1, 3, 2])
+  expect Plan.of(rows).too_tight([0.0]) == listing(0, 0.0, [1, 3, 2, 0, 4])
 }
 
 test "by groups, the limit has to cover two of the records that aren't listed" {
   rows = beside_a_certain_thousand()
-  expect refusal_of(rows, [16.0], is_grouped: true) == listing(0, 16.0, [1, 3])
-  expect refusal_of(rows, [15.0], is_grouped: true) == listing(0, 15.0, [1, 3, 2])
+  expect Plan.of(rows, is_grouped: true).too_tight([16.0]) == listing(0, 16.0, [1, 3])
+  expect Plan.of(rows, is_grouped: true).too_tight([15.0]) == listing(0, 15.0, [1, 3, 2])
 }
 
 test "a refusal only lists the records that its own feature needs" {
   var rows = [(10.0, 1.0), (1.0, 7.0), (1.0, 6.0), (1.0, 0.0)].map(((a, b)) => row(0.5, [a, b]))
-  expect refusal_of(rows, [unlimited, 0.0]) == listing(1, 0.0, [1, 2, 0])
-  expect refusal_of(rows, [2.0, 12.0]) == listing(0, 2.0, [0])
+  expect Plan.of(rows).too_tight([unlimited, 0.0]) == listing(1, 0.0, [1, 2, 0])
+  expect Plan.of(rows).too_tight([2.0, 12.0]) == listing(0, 2.0, [0])
 
   rows[0].probability = 1.0
-  expect refusal_of(rows, [2.0, 12.0]) == listing(1, 12.0, [1])
+  expect Plan.of(rows).too_tight([2.0, 12.0]) == listing(1, 12.0, [1])
 
   rows[1].probability = 1.0
-  expect refusal_of(rows, [2.0, 12.0]) is none
+  expect Plan.of(rows).too_tight([2.0, 12.0]) is none
 }
 
 test "a huge record that's listed doesn't hide the small ones after it" {
   rows = [1e18, 3.0, 2.0].map(value => row(0.5, [value]))
-  expect refusal_of(rows, [10.0], is_grouped: true) == listing(0, 10.0, [0])
-  expect refusal_of(rows, [9.0], is_grouped: true) == listing(0, 9.0, [0, 1])
+  expect Plan.of(rows, is_grouped: true).too_tight([10.0]) == listing(0, 10.0, [0])
+  expect Plan.of(rows, is_grouped: true).too_tight([9.0]) == listing(0, 9.0, [0, 1])
 }
 
 fn invoices_in_proportion() -> List<Row> {
@@ -58,7 +50,7 @@ fn invoices_in_proportion() -> List<Row> {
 }
 
 test "a refusal may list every record, and its message only gives the count" {
-  refusal = refusal_of(invoices_in_proportion(), [14_775.0]) else panic("it isn't generous")
+  refusal = Plan.of(invoices_in_proportion()).too_tight([14_775.0]) else panic("it isn't generous")
   expect refusal.to_make_certain.sorted() == positions(5000)
   expect "{refusal}"
     == "feature 0 can't be kept within 14775: "
