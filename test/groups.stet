@@ -2,6 +2,8 @@
 // time grows linearly, however many groups there are.
 import cube { Balance, GroupedSample }
 import random
+import /tests/support/draws { draw_groups }
+import /tests/support/rows { Row, rounding_bound }
 
 data Disappointment { reason: Text }
 
@@ -9,15 +11,13 @@ Disappointment is Shown {
   fn text(self) -> Text { @reason }
 }
 
-data Record { label: Int, probability: F64, features: List<F64> }
-
 // The kinds of population. In each, record i's label is i modulo the number of groups.
 type Shape =
   | even      // Probabilities of 0.2, and three varied features.
   | uneven    // Probabilities that are down to 1e-12 from 0 or from 1, and are the first feature.
   | outliers  // Any probabilities, which are the first feature. The others have rare, huge values.
 
-fn made_up_record(shape: Shape, label: Int, edit rng: random.Rng) -> Record {
+fn made_up_record(shape: Shape, edit rng: random.Rng) -> Row {
   small = 0.9 * 10.0.pow(-12.0 * rng.float())
   probability = match shape {
     :even => 0.2
@@ -28,7 +28,7 @@ fn made_up_record(shape: Shape, label: Int, edit rng: random.Rng) -> Record {
   is_outlier = shape == :outliers and rng.chance(1e-4)
   scale = if is_outlier { 10.0.powi(rng.between(3, 15)) } else { 1.0 }
   first = if shape == :even { rng.float() } else { probability }
-  Record { label, probability, features: [first, scale * rng.normal(), rng.normal().exp()] }
+  Row { probability, features: [first, scale * rng.normal(), rng.normal().exp()] }
 }
 
 fn check(holds: Bool, complaint: Str) {
@@ -37,19 +37,18 @@ fn check(holds: Bool, complaint: Str) {
 
 // Whether the imbalance is explained by this many of the rounded records.
 fn is_explained(
-  records: [Record],
+  records: [Row],
   feature: Size,
   balance: Balance,
   magnitude: F64,
   rounded: [Size],
   allowance: Size,
 ) -> Bool {
-  weighted = rounded.map(i => records[i].features[feature].abs() / records[i].probability)
-  rounding = weighted.sorted_by(size => -size).first_items(allowance).sum()
-  balance.imbalance.abs() <= rounding + 1e-10 * magnitude
+  balance.imbalance.abs()
+    <= rounding_bound(records, rounded, feature, allowance) + 1e-10 * magnitude
 }
 
-fn check_sample(shape: Shape, records: [Record], group_count: Size, sample: GroupedSample<Int>) {
+fn check_sample(shape: Shape, records: [Row], group_count: Size, sample: GroupedSample<Int>) {
   check(sample.groups.size == group_count, "a group is missing")
   check(sample.rounded.size <= 6, "too many records were rounded")
   for group in sample.groups {
@@ -61,7 +60,10 @@ fn check_sample(shape: Shape, records: [Record], group_count: Size, sample: Grou
 
   for feature, balance in sample.balances {
     var magnitudes = List.filled(group_count, 0.0)
-    for record in records { magnitudes[record.label] += record.features[feature].abs() }
+    for i, record in records {
+      magnitudes[i % group_count] += record.features[feature].abs()
+    }
+
     check(
       is_explained(records, feature, balance, magnitudes.sum(), sample.rounded, 2 * (feature + 1)),
       "feature {feature} is off by {balance.imbalance}",
@@ -82,16 +84,10 @@ fn check_sample(shape: Shape, records: [Record], group_count: Size, sample: Grou
 
 fn timed_draw(shape: Shape, count: Size, group_count: Size) -> Duration {
   var rng = random.new(count + group_count)
-  records = List.filled_by(count, i => made_up_record(shape, i % group_count, edit rng))
+  records = List.filled_by(count, _ => made_up_record(shape, edit rng))
+  labels = List.filled_by(count, i => i % group_count)
   start = Clock.monotonic()
-  sample = cube.draw_by_groups(
-    records,
-    record => record.label,
-    record => record.probability,
-    record => record.features,
-    () => rng.float(),
-  )
-
+  sample = draw_groups(records, labels, () => rng.float())
   elapsed = Clock.monotonic() - start
   Console.print("{shape.name}: {count} records in {group_count} groups took {elapsed}")
   check_sample(shape, records, group_count, sample)

@@ -2,6 +2,8 @@
 // linearly.
 import cube { Sample }
 import random
+import /tests/support/draws { draw_rows }
+import /tests/support/rows { Row, rounding_bound }
 
 data Disappointment { reason: Text }
 
@@ -18,11 +20,9 @@ type Shape =
   | repeated  // Features that repeat or nearly repeat each other, or are always zero.
   | outliers
 
-data Record { probability: F64, features: List<F64> }
-
 const even_probability = 0.1
 
-fn made_up_record(shape: Shape, feature_count: Size, edit rng: random.Rng) -> Record {
+fn made_up_record(shape: Shape, feature_count: Size, edit rng: random.Rng) -> Row {
   small = 0.9 * 10.0.pow(-12.0 * rng.float())
   probability = match shape {
     :uneven => if rng.chance(0.5) { small } else { 1.0 - small }
@@ -43,14 +43,13 @@ fn made_up_record(shape: Shape, feature_count: Size, edit rng: random.Rng) -> Re
     }
   })
 
-  Record { probability, features }
+  Row { probability, features }
 }
 
 // The first feature answers for one rounded record, the second for two, and so on.
-fn check_balance(records: [Record], sample: Sample) {
+fn check_balance(records: [Row], sample: Sample) {
   for feature, balance in sample.balances {
-    weighted = sample.rounded.map(i => records[i].features[feature].abs() / records[i].probability)
-    rounding = weighted.sorted_by(size => -size).first_items(feature + 1).sum()
+    rounding = rounding_bound(records, sample.rounded, feature, feature + 1)
     float_error = 1e-10 * records.sum(record => record.features[feature].abs())
     if not (balance.imbalance.abs() <= rounding + float_error) {
       fail Disappointment { reason: "feature {feature} is off by {balance.imbalance}" }
@@ -82,10 +81,9 @@ fn best_time(shape: Shape, count: Size, feature_count: Size) -> Duration {
   min(timed_draw(shape, records, edit rng), timed_draw(shape, records, edit rng))
 }
 
-fn timed_draw(shape: Shape, records: [Record], edit rng: random.Rng) -> Duration {
+fn timed_draw(shape: Shape, records: [Row], edit rng: random.Rng) -> Duration {
   start = Clock.monotonic()
-  sample =
-    cube.draw(records, record => record.probability, record => record.features, () => rng.float())
+  sample = draw_rows(records, () => rng.float())
   elapsed = Clock.monotonic() - start
   Console.print("{shape.name}: {records.size} × {sample.balances.size} took {elapsed}")
 

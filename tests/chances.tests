@@ -8,7 +8,7 @@ import cube { BadRandomNumber, Sample }
 import random
 import ../src/fixtures { almost_one, any_labels, any_rows, shuffle_numbers, vanishing_rows }
 import ./support/draws { Plan }
-import ./support/rows { Row, row }
+import ./support/rows { Row, rounding_bound, row }
 
 type FewRecords = Int where 1 <= it <= 6
 type FeatureCount = Int where 0 <= it <= 4
@@ -157,7 +157,7 @@ test "each sample is as likely however the records are listed" {
 // The walk's rounding errors are multiplied by its weights, and a weight only gets large in an
 // unlikely draw. So an outcome's floating-point error may grow as its chance falls, but no faster.
 // That says little of a population with many outcomes, so their average error is limited too.
-fn expect_balanced(rows: [Row], outcomes: [Outcome]) {
+fn expect_outcomes_balanced(rows: [Row], outcomes: [Outcome]) {
   for feature in 0..rows[0].features.size {
     magnitude = rows.sum(each_row => each_row.features[feature].abs())
     var average = 0.0
@@ -172,8 +172,7 @@ fn expect_balanced(rows: [Row], outcomes: [Outcome]) {
 }
 
 fn unexplained_imbalance(rows: [Row], sample: Sample, feature: Size) -> F64 {
-  weighted = sample.rounded.map(i => rows[i].features[feature].abs() / rows[i].probability)
-  rounding = weighted.sorted_by(size => -size).first_items(feature + 1).sum()
+  rounding = rounding_bound(rows, sample.rounded, feature, feature + 1)
   excess = sample.balances[feature].imbalance.abs() - rounding
   if excess < 0.0 { 0.0 } else { excess }
 }
@@ -191,7 +190,10 @@ test "totals are reproduced in every outcome, however unlikely" (
     any_rows(edit rng, count, feature_count)
   }
 
-  expect_balanced(rows, outcomes_after(Plan { rows }, List.filled_by(count - 1, _ => rng.float())))
+  expect_outcomes_balanced(
+    rows,
+    outcomes_after(Plan { rows }, List.filled_by(count - 1, _ => rng.float())),
+  )
 }
 
 // The first feature ends up off by 1.2e-6 if the rare records are both chosen.
@@ -202,5 +204,5 @@ test "two rare records that cancel each other can magnify a third's rounding err
     row(3.873377382158267e-20, [0.0, -1.0]),
   ]
 
-  expect_balanced(rows, outcomes_after(Plan { rows }, [almost_one, almost_one]))
+  expect_outcomes_balanced(rows, outcomes_after(Plan { rows }, [almost_one, almost_one]))
 }

@@ -1,40 +1,16 @@
 // The laws of a draw by groups, tested through the public interface alone.
-import cube { BadRandomNumber, Balance, GroupedSample, Invalid }
+import cube { BadRandomNumber, GroupedSample, Invalid }
 import math
 import random
 import ../src/fixtures {
   almost_one, any_labels, any_rows, keepable_features, tied_rows, vanishing_rows,
 }
 import ./support/draws { draw_groups, draw_rows, no_label, no_numbers }
+import ./support/expectations { expect_balanced }
 import ./support/rows { Row, positions, row }
 
 type FeatureCount = Int where 0 <= it <= 6
 type ManyFeatures = Int where 0 <= it <= 60
-
-// Works out some records' imbalances afresh, and expects them to be reported. Each has to be
-// explained by as many of the rounded records as `allowance` gives for its feature.
-fn expect_balanced(
-  rows: [Row],
-  records: [Size],
-  chosen: [Size],
-  rounded: [Size],
-  balances: [Balance],
-  allowance: fn(Size) -> Size,
-) {
-  expect rounded == records.filter(record => rounded.has(record) and rows[record].probability < 1.0)
-  expect balances.size == rows[0].features.size
-  for feature, balance in balances {
-    values = records.map(record => rows[record].features[feature])
-    terms = chosen.map(record => rows[record].features[feature] / rows[record].probability)
-    expect balance.total == math.exact_sum(values) and balance.estimate == math.exact_sum(terms)
-    expect balance.imbalance == math.exact_sum(terms + values.map(value => -value))
-
-    weighted = rounded.map(i => rows[i].features[feature].abs() / rows[i].probability)
-    rounding = weighted.sorted_by(size => -size).first_items(allowance(feature)).sum()
-    float_error = 1e-10 * (values.sum(value => value.abs()) + terms.sum(term => term.abs()))
-    expect balance.imbalance.abs() <= rounding + float_error
-  }
-}
 
 fn expect_laws(rows: [Row], labels: [Int], sample: GroupedSample<Int>) {
   (all, feature_count) = (positions(rows.size), rows[0].features.size)

@@ -2,15 +2,11 @@
 import cube { Balance, Group, GroupedSample, Invalid }
 import random
 import ./support/draws { draw_groups, no_numbers }
+import ./support/expectations { expect_share }
 import ./support/rows { row }
 
 fn balance(total: F64, estimate: F64) -> Balance {
   Balance { total, estimate, imbalance: estimate - total }
-}
-
-// Expects a count to be within four standard errors of its share of the draws.
-fn expect_share(count: Int, draws: Int, share: F64) {
-  expect F64(count).is_near(share * F64(draws), 4.0 * (share * (1.0 - share) * F64(draws)).sqrt())
 }
 
 test "no records give no groups" {

@@ -1,32 +1,18 @@
 // The spec's laws, tested through the public interface alone.
 import cube { Sample }
-import math
 import random
 import ../src/fixtures { almost_one, any_rows, awkward_rows, tied_rows, vanishing_rows }
 import ./support/draws { draw_rows }
-import ./support/rows { Row, row }
+import ./support/expectations { expect_balanced, expect_share }
+import ./support/rows { Row, positions, row }
 
 type FeatureCount = Int where 0 <= it <= 6
 
-// Works out each imbalance afresh, and expects it to be reported and explained by the rounding.
-fn expect_balanced(rows: [Row], sample: Sample) {
-  feature_count = rows[0].features.size
-  expect sample.balances.size == feature_count and sample.rounded.size <= feature_count
-  expect sample.rounded == Set.of(sample.rounded).keys().sorted()
-  expect sample.rounded.all(record => rows[record].probability < 1.0)
-  for feature, balance in sample.balances {
-    values = rows.map(each_row => each_row.features[feature])
-    weighted = rows.map(each_row => each_row.features[feature] / each_row.probability)
-    terms = sample.chosen.map(record => weighted[record])
-    expect balance.total == math.exact_sum(values) and balance.estimate == math.exact_sum(terms)
-    expect balance.imbalance == math.exact_sum(terms + values.map(value => -value))
-
-    // The first feature answers for one rounded record, the second for two, and so on.
-    largest_first = sample.rounded.map(record => weighted[record].abs()).sorted_by(size => -size)
-    rounding = largest_first.first_items(feature + 1).sum()
-    float_error = 1e-10 * (values.sum(value => value.abs()) + terms.sum(term => term.abs()))
-    expect balance.imbalance.abs() <= rounding + float_error
-  }
+// The first feature answers for one rounded record, the second for two, and so on.
+fn expect_laws(rows: [Row], sample: Sample) {
+  all = positions(rows.size)
+  expect sample.rounded.size <= rows[0].features.size
+  expect_balanced(rows, all, sample.chosen, sample.rounded, sample.balances, i => i + 1)
 }
 
 test "totals are reproduced apart from one rounded record per feature" (
@@ -43,7 +29,7 @@ test "totals are reproduced apart from one rounded record per feature" (
   }
 
   rows = [row(1.0, List.filled(feature_count, 3.0))] + uncertain
-  expect_balanced(rows, draw_rows(rows, () => rng.float()))
+  expect_laws(rows, draw_rows(rows, () => rng.float()))
 }
 
 test "the totals don't depend on the random numbers being any good" (
@@ -52,13 +38,13 @@ test "the totals don't depend on the random numbers being any good" (
 ) {
   var rng = random.new(seed)
   rows = tied_rows(edit rng, 40, feature_count)
-  for number in [0.0, 0.5, almost_one] { expect_balanced(rows, draw_rows(rows, () => number)) }
+  for number in [0.0, 0.5, almost_one] { expect_laws(rows, draw_rows(rows, () => number)) }
 }
 
 test "there may be more features than records" (seed: u32) {
   var rng = random.new(seed)
   rows = awkward_rows(edit rng, 5, 20)
-  expect_balanced(rows, draw_rows(rows, () => rng.float()))
+  expect_laws(rows, draw_rows(rows, () => rng.float()))
 }
 
 test "with the probability as the first feature, the sample's size is fixed" (seed: u32) {
@@ -116,7 +102,7 @@ test "a feature that adds up to almost nothing doesn't drown the others" (seed: 
   deviations = List.filled_by(50, _ => rng.normal())
   centered = deviations + deviations.map(value => -value)
   rows = centered.map(value => row(0.3, [0.3, value, rng.float()]))
-  expect_balanced(rows, draw_rows(rows, () => rng.float()))
+  expect_laws(rows, draw_rows(rows, () => rng.float()))
 }
 
 test "a feature's units and sign have no effect on the sample" (
@@ -146,7 +132,7 @@ test "totals are reproduced when numbers are too small to square" (
 ) {
   var rng = random.new(seed)
   rows = vanishing_rows(edit rng, Int(count) + 1, feature_count)
-  expect_balanced(rows, draw_rows(rows, () => rng.float()))
+  expect_laws(rows, draw_rows(rows, () => rng.float()))
 }
 
 test "over many draws, each record comes up as often as its probability says" {
@@ -155,15 +141,12 @@ test "over many draws, each record comes up as often as its probability says" {
   values = [5.0, -3.0, 900.0, 0.0, 2.0, 2.0, 40.0, 7.0]
   rows = List.filled_by(8, i => row(probabilities[i], [probabilities[i], values[i]]))
 
-  var rng = random.new(2027), counts = List.filled(8, 0.0)
+  var rng = random.new(2027), counts = List.filled(8, 0)
   for _ in 0..draws {
-    for record in draw_rows(rows, () => rng.float()).chosen { counts[record] += 1.0 }
+    for record in draw_rows(rows, () => rng.float()).chosen { counts[record] += 1 }
   }
 
-  for record, probability in probabilities {
-    standard_error = (probability * (1.0 - probability) / F64(draws)).sqrt()
-    expect (counts[record] / F64(draws)).is_near(probability, 4.0 * standard_error)
-  }
+  for record, probability in probabilities { expect_share(counts[record], draws, probability) }
 }
 
 test "the order of the records doesn't favour any pair" {
