@@ -4,12 +4,7 @@ import cube { Balance, GroupedSample }
 import random
 import /tests/support/draws { draw_groups }
 import /tests/support/rows { Row, rounding_bound }
-
-data Disappointment { reason: Text }
-
-Disappointment is Shown {
-  fn text(self) -> Text { @reason }
-}
+import /tests/support/scripts { best_of, check }
 
 // The kinds of population. In each, record i's label is i modulo the number of groups.
 type Shape =
@@ -29,10 +24,6 @@ fn made_up_record(shape: Shape, edit rng: random.Rng) -> Row {
   scale = if is_outlier { 10.0.powi(rng.between(3, 15)) } else { 1.0 }
   first = if shape == :even { rng.float() } else { probability }
   Row { probability, features: [first, scale * rng.normal(), rng.normal().exp()] }
-}
-
-fn check(holds: Bool, complaint: Str) {
-  if not holds { fail Disappointment { reason: complaint } }
 }
 
 // Whether the imbalance is explained by this many of the rounded records.
@@ -82,7 +73,7 @@ fn check_sample(shape: Shape, records: [Row], group_count: Size, sample: Grouped
   check(shape == :even or is_fixed, "{sample.chosen.size} records were chosen")
 }
 
-fn timed_draw(shape: Shape, count: Size, group_count: Size) -> Duration {
+fn seconds_to_draw(shape: Shape, count: Size, group_count: Size) -> F64 {
   var rng = random.new(count + group_count)
   records = List.filled_by(count, _ => made_up_record(shape, edit rng))
   labels = List.filled_by(count, i => i % group_count)
@@ -91,23 +82,22 @@ fn timed_draw(shape: Shape, count: Size, group_count: Size) -> Duration {
   elapsed = Clock.monotonic() - start
   Console.print("{shape.name}: {count} records in {group_count} groups took {elapsed}")
   check_sample(shape, records, group_count, sample)
-  elapsed
+  elapsed.float_seconds()
 }
 
-// Takes a second try at a draw that's over the limit, in case the machine was busy.
-fn is_within(limit: Duration, shape: Shape, count: Size, group_count: Size) -> Bool {
-  timed_draw(shape, count, group_count) < limit or timed_draw(shape, count, group_count) < limit
+fn takes_under(seconds: F64, shape: Shape, count: Size, group_count: Size) -> Bool {
+  best_of(2, () => seconds_to_draw(shape, count, group_count), good_enough: seconds) < seconds
 }
 
 fn main() {
-  check(is_within(10s, :even, 1_000_000, 100_000), "a million records took over ten seconds")
+  check(takes_under(10.0, :even, 1_000_000, 100_000), "a million records took over ten seconds")
 
   // Linear growth would give a ratio of 20, and quadratic growth 400.
   for shape in Shape.all {
     for group_size in [1, 10, 500_000] {
-      few = timed_draw(shape, 25_000, 25_000.ceil_div(group_size))
+      few = seconds_to_draw(shape, 25_000, 25_000.ceil_div(group_size))
       check(
-        is_within(few * 80, shape, 500_000, 500_000 / group_size),
+        takes_under(80.0 * few, shape, 500_000, 500_000 / group_size),
         "time grew faster than the records for {shape.name}",
       )
     }

@@ -2,6 +2,7 @@
 // them never takes long beside the draw itself.
 import cube
 import random
+import /tests/support/scripts { best_of, check }
 
 // The order of each feature's values, which matters to the search for the largest.
 type Order = shuffled | rising | falling | tied
@@ -47,37 +48,35 @@ fn timed_draw(records: [Record], limits: [F64], is_grouped: Bool) -> Duration {
   elapsed = Clock.monotonic() - start
   for feature, limit in limits {
     imbalance = balances[feature].imbalance
-    if not (imbalance.abs() <= limit) { panic("feature {feature} is off by {imbalance}") }
+    check(imbalance.abs() <= limit, "feature {feature} is off by {imbalance}")
   }
 
   elapsed
 }
 
-// Tries again if the limits seem to triple the time, in case the machine was busy.
-fn is_fast_enough(title: Str, records: [Record], is_grouped: Bool) -> Bool {
-  // No value ÷ probability is over 10, so these are generous.
-  per_feature = if is_grouped { 20.0 } else { 10.0 }
-  limits = List.filled_by(records[0].features.size, feature => per_feature * F64(feature + 1))
-  for _ in 0..3 {
-    free = timed_draw(records, [], is_grouped)
-    limited = timed_draw(records, limits, is_grouped)
-    Console.print("{title}: {limited} with limits, and {free} without")
-    if limited < free * 3 { return true }
-  }
-
-  false
+// Returns how many times longer a draw takes with the limits than without.
+fn slowdown(title: Str, records: [Record], limits: [F64], is_grouped: Bool) -> F64 {
+  free = timed_draw(records, [], is_grouped)
+  limited = timed_draw(records, limits, is_grouped)
+  Console.print("{title}: {limited} with limits, and {free} without")
+  limited.float_seconds() / free.float_seconds()
 }
 
-fn main() -> u8 {
-  var code: u8 = 0
+fn check_speed(title: Str, records: [Record], is_grouped: Bool) {
+  // No swing is over 10, so these are accepted.
+  per_feature = if is_grouped { 20.0 } else { 10.0 }
+  limits = List.filled_by(records[0].features.size, feature => per_feature * F64(feature + 1))
+  ratio = best_of(3, () => slowdown(title, records, limits, is_grouped), good_enough: 3.0)
+  check(ratio < 3.0, "{title}: the limits tripled the time")
+}
+
+fn main() {
   for order in Order.all {
     for (count, feature_count) in [(1_000_000, 3), (5000, 100), (30, 4000)] {
       records = made_up_records(order, count, feature_count)
       title = "{order.name}: {count} × {feature_count}"
-      if not is_fast_enough(title, records, is_grouped: false) { code = 1 }
-      if not is_fast_enough("{title} by groups", records, is_grouped: true) { code = 1 }
+      check_speed(title, records, is_grouped: false)
+      check_speed("{title} by groups", records, is_grouped: true)
     }
   }
-
-  code
 }

@@ -3,6 +3,7 @@
 import random
 import /tests/support/draws { Plan, unlimited }
 import /tests/support/rows { positions, row }
+import /tests/support/scripts { check }
 
 const count = 1_000_000
 
@@ -16,10 +17,10 @@ fn meet_limit(title: Str, values: [F64], limit: F64, is_grouped: Bool) -> List<S
   listed = refusal.to_make_certain
   way = if is_grouped { "by groups" } else { "without groups" }
   Console.print("{title}, {way}: listed {listed.size} in {elapsed}")
-  if elapsed > 10s { panic("the refusal was too slow") }
+  check(elapsed <= 10s, "the refusal was too slow")
 
   for record in listed { plan.rows[record].probability = 1.0 }
-  if plan.too_tight(limits) is not none { panic("one refusal wasn't enough") }
+  check(plan.too_tight(limits) is none, "one refusal wasn't enough")
   listed
 }
 
@@ -32,13 +33,11 @@ fn main() {
   all = positions(count)
   for is_grouped in [false, true] {
     large = meet_limit("invoices", invoices, 0.1 * invoices.sum(), is_grouped)
-    if large != all.filter(i => i % 200 == 7) { panic("it should list just the large invoices") }
+    check(large == all.filter(i => i % 200 == 7), "it should list just the large invoices")
 
     _ = meet_limit("shuffled", shuffled, 500.0, is_grouped)
-    if meet_limit("rising", rising, 0.0, is_grouped) != all.reversed() {
-      panic("the largest should come first")
-    }
-
-    if meet_limit("tied", tied, 0.0, is_grouped) != all { panic("ties should be in list order") }
+    by_size = meet_limit("rising", rising, 0.0, is_grouped)
+    check(by_size == all.reversed(), "the largest should come first")
+    check(meet_limit("tied", tied, 0.0, is_grouped) == all, "ties should be in list order")
   }
 }

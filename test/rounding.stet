@@ -1,10 +1,12 @@
 // Checks that rounding the last few records never takes far longer than walking through all of
 // them, however many features there are.
 import random
-import ../src/pool { Pool }
-import ../src/population { Population }
-import ../src/walk { Leftover, Walk }
-import ../src/weight { Weight }
+import /src/pool { Pool }
+import /src/population { Population }
+import /src/walk { Leftover, Walk }
+import /src/weight { Weight }
+import /tests/support/rows { positions }
+import /tests/support/scripts { best_of, check }
 
 // The kinds of population. They differ in which features free a record when they're given up.
 type Shape =
@@ -36,7 +38,7 @@ fn made_up_population(
 
 // Returns how many times longer the landing takes than the flight.
 fn slowdown(population: Population, edit rng: random.Rng) -> F64 {
-  order = List.filled_by(population.size(), i => Size(i))
+  order = positions(population.size())
   start = Clock.monotonic()
   var cube_walk = Walk.fly(population, order, chance => rng.chance(chance))
   flown = Clock.monotonic()
@@ -58,44 +60,28 @@ fn pool_slowdown(population: Population, group_size: Size, edit rng: random.Rng)
   (Clock.monotonic() - flown).float_seconds() / (flown - start).float_seconds()
 }
 
-// Returns the first slowdown that's within the limit, or else the last of a few tries, in case the
-// machine was busy.
-fn fair_slowdown(limit: F64, measure: fn() -> F64) -> F64 {
-  for _ in 0..2 {
-    ratio = measure()
-    if ratio <= limit { return ratio }
-  }
-
-  measure()
+fn check_slowdown(title: Str, limit: F64, measure: fn() -> F64) {
+  ratio = best_of(3, measure, good_enough: limit)
+  Console.print("{title}: {ratio.to_fixed(1)} times")
+  check(ratio <= limit, "{title}: the rounding was too slow")
 }
 
-fn is_fast_enough(title: Str, limit: F64, measure: fn() -> F64) -> Bool {
-  ratio = fair_slowdown(limit, measure)
-  verdict = if ratio <= limit { "fine" } else { "too slow" }
-  Console.print("{title}: {ratio.to_fixed(1)} times, {verdict}")
-  ratio <= limit
-}
-
-fn main() -> u8 {
-  var rng = random.new(2027), code: u8 = 0
+fn main() {
+  var rng = random.new(2027)
   for shape in Shape.all {
     for (count, feature_count) in [(3, 10_000), (30, 1000), (250, 250)] {
       // The slowdown may grow with the logarithm of the features, but not with their number.
       limit = 4.0 * F64(feature_count).log2()
-      frame = made_up_population(shape, count, feature_count, edit rng)
+      population = made_up_population(shape, count, feature_count, edit rng)
       title = "{shape.name}: {count} × {feature_count}"
-      if not is_fast_enough(title, limit, () => slowdown(frame, edit rng)) { code = 1 }
+      check_slowdown(title, limit, () => slowdown(population, edit rng))
 
       // A pool's landing holds up to three vectors for each one that its flight did.
       for size in [1, 2, 5, count] {
-        is_fine = is_fast_enough("{title} in groups of {size}", 5.0 * limit, () => {
-          pool_slowdown(frame, size, edit rng)
+        check_slowdown("{title} in groups of {size}", 5.0 * limit, () => {
+          pool_slowdown(population, size, edit rng)
         })
-
-        if not is_fine { code = 1 }
       }
     }
   }
-
-  code
 }

@@ -4,12 +4,7 @@ import cube { Sample }
 import random
 import /tests/support/draws { draw_rows }
 import /tests/support/rows { Row, rounding_bound }
-
-data Disappointment { reason: Text }
-
-Disappointment is Shown {
-  fn text(self) -> Text { @reason }
-}
+import /tests/support/scripts { best_of, check }
 
 // The kinds of population. In each, the first feature is the probability.
 type Shape =
@@ -51,37 +46,35 @@ fn check_balance(records: [Row], sample: Sample) {
   for feature, balance in sample.balances {
     rounding = rounding_bound(records, sample.rounded, feature, feature + 1)
     float_error = 1e-10 * records.sum(record => record.features[feature].abs())
-    if not (balance.imbalance.abs() <= rounding + float_error) {
-      fail Disappointment { reason: "feature {feature} is off by {balance.imbalance}" }
-    }
+    check(
+      balance.imbalance.abs() <= rounding + float_error,
+      "feature {feature} is off by {balance.imbalance}",
+    )
   }
 
-  if not ((F64(sample.chosen.size) - records.sum(record => record.probability)).abs() < 1.0) {
-    fail Disappointment { reason: "{sample.chosen.size} records were chosen" }
-  }
+  share = records.sum(record => record.probability)
+  check((F64(sample.chosen.size) - share).abs() < 1.0, "{sample.chosen.size} records were chosen")
 }
 
 // The sample's size is whole, and no rounded record moves a total by over 10.
 fn check_dense(count: Size, sample: Sample) {
-  if sample.chosen.size * 10 != count {
-    fail Disappointment { reason: "{sample.chosen.size} records were chosen" }
-  }
-
+  check(sample.chosen.size * 10 == count, "{sample.chosen.size} records were chosen")
   for feature, balance in sample.balances {
-    if not (balance.imbalance.abs() <= F64(feature + 1) / even_probability) {
-      fail Disappointment { reason: "feature {feature} is off by {balance.imbalance}" }
-    }
+    check(
+      balance.imbalance.abs() <= F64(feature + 1) / even_probability,
+      "feature {feature} is off by {balance.imbalance}",
+    )
   }
 }
 
-// Takes the better of two runs, in case the machine was busy.
-fn best_time(shape: Shape, count: Size, feature_count: Size) -> Duration {
+// Returns the seconds that the better of two draws takes.
+fn best_time(shape: Shape, count: Size, feature_count: Size) -> F64 {
   var rng = random.new(count)
   records = List.filled_by(count, _ => made_up_record(shape, feature_count, edit rng))
-  min(timed_draw(shape, records, edit rng), timed_draw(shape, records, edit rng))
+  best_of(2, () => seconds_to_draw(shape, records, edit rng))
 }
 
-fn timed_draw(shape: Shape, records: [Row], edit rng: random.Rng) -> Duration {
+fn seconds_to_draw(shape: Shape, records: [Row], edit rng: random.Rng) -> F64 {
   start = Clock.monotonic()
   sample = draw_rows(records, () => rng.float())
   elapsed = Clock.monotonic() - start
@@ -89,7 +82,7 @@ fn timed_draw(shape: Shape, records: [Row], edit rng: random.Rng) -> Duration {
 
   check_balance(records, sample)
   if shape == :dense { check_dense(records.size, sample) }
-  elapsed
+  elapsed.float_seconds()
 }
 
 fn main() {
@@ -97,14 +90,12 @@ fn main() {
     _ = best_time(shape, 5000, 100)
 
     // Linear growth would give a ratio of 20, and quadratic growth 400.
-    if best_time(shape, 50_000, 10) * 80 < best_time(shape, 1_000_000, 10) {
-      fail Disappointment { reason: "time grew faster than the records for {shape.name}" }
-    }
+    (few, many) = (best_time(shape, 50_000, 10), best_time(shape, 1_000_000, 10))
+    check(many <= 80.0 * few, "time grew faster than the records for {shape.name}")
   }
 
   // A test runner may have a feature for each line that its cases cover. Here too, linear growth
   // would give a ratio of 20, and quadratic growth 400.
-  if best_time(:dense, 20, 500) * 150 < best_time(:dense, 20, 10_000) {
-    fail Disappointment { reason: "time grew much faster than the features" }
-  }
+  (few, many) = (best_time(:dense, 20, 500), best_time(:dense, 20, 10_000))
+  check(many <= 150.0 * few, "time grew much faster than the features")
 }
