@@ -1,20 +1,8 @@
+// Examples of `draw`. Its laws are in tests/laws.tests.
 import random
-import ./src/fixtures { almost_one, any_rows, shuffle_numbers }
+import ./src/fixtures { almost_one, shuffle_numbers }
 import ./tests/support/draws { draw_rows, no_numbers }
-import ./tests/support/rows { Row, row }
-
-// A sample, and how many random numbers it took.
-data Replay { sample: Sample, used: Int }
-
-fn replay(rows: [Row], numbers: [F64]) -> Replay {
-  var used = 0
-  sample = draw_rows(rows, () => {
-    used += 1
-    numbers[used - 1]
-  })
-
-  Replay { sample, used }
-}
+import ./tests/support/rows { row }
 
 test "an empty population gives an empty sample" {
   expect draw_rows([], () => 0.5) == Sample { chosen: [], rounded: [], balances: [] }
@@ -35,33 +23,6 @@ test "certain records are chosen without any random numbers" {
 
 test "a record isn't certain just because its probability is within 1e-12 of 1" {
   expect draw_rows([row(1.0 - 1e-13, [1.0])], () => almost_one).chosen.is_empty()
-}
-
-type FewRecords = Int where 0 <= it <= 30
-type FeatureCount = Int where 0 <= it <= 4
-
-test "certain records among uncertain ones use no random numbers, and change no other's fate" (
-  seed: u32,
-  count: FewRecords,
-  feature_count: FeatureCount,
-) {
-  var rng = random.new(seed)
-  uncertain = any_rows(edit rng, count, feature_count)
-  var mixed = copy uncertain
-  for other in any_rows(edit rng, rng.between(1, 5), feature_count) {
-    mixed.insert(rng.between(0, mixed.size), row(1.0, other.features))
-  }
-
-  // A draw that asked for more than two numbers per uncertain record would run out.
-  numbers = List.filled_by(2 * count, _ => rng.float())
-  (without, among) = (replay(uncertain, numbers), replay(mixed, numbers))
-  expect among.used == without.used
-
-  positions = List.filled_by(mixed.size, i => Size(i))
-  moved_to = positions.filter(i => mixed[i].probability < 1.0)
-  certain = positions.filter(i => mixed[i].probability == 1.0)
-  expect among.sample.chosen == (without.sample.chosen.map(i => moved_to[i]) + certain).sorted()
-  expect among.sample.rounded == without.sample.rounded.map(i => moved_to[i])
 }
 
 test "an outlier's large imbalance is reported" (seed: u32) {
@@ -87,11 +48,6 @@ test "a chance that's finer than the random numbers doesn't come up at either en
   expect sample.chosen == [1] or sample.chosen == [3]
 }
 
-test "a bad record is refused before any random number is used" {
-  rows = [row(0.5, [1.0]), row(0.5, [1.0]), row(0.0, [1.0])]
-  expect draw_rows(rows, no_numbers) fails Invalid.probability(2)
-}
-
 test "a bad random number is refused in the shuffle, the flight and the landing" {
   bad = each(1.0, -0.1, 7.0, F64.nan())
   bad_call = each(1, 2, 3)
@@ -102,48 +58,8 @@ test "a bad random number is refused in the shuffle, the flight and the landing"
   }) fails BadRandomNumber { .. }
 }
 
-test "a bad random number is refused at once, wherever it comes in a long draw" (seed: u32) {
-  var rng = random.new(seed)
-  rows = any_rows(edit rng, 20, 3)
-  numbers = List.filled_by(40, _ => rng.float())
-  for bad_call in 1..=replay(rows, numbers).used {
-    var calls = 0
-    _ = draw_rows(rows, () => {
-      calls += 1
-      if calls == bad_call { 1.5 } else { numbers[calls - 1] }
-    }) catch BadRandomNumber(refusal) {
-      expect refusal.value == 1.5 and calls == bad_call
-      continue
-    }
-
-    panic("bad number {bad_call} gave a sample")
-  }
-}
-
 expect "{BadRandomNumber { value: 1.5 }}"
   == "a random number has to be at least 0 and below 1, but one was 1.5"
-
-test "each function is called once per record, and the random source at most twice" {
-  var rng = random.new(1), probabilities = 0, features = 0, numbers = 0
-  records = List.filled_by(500, i => F64(i))
-  _ = draw(
-    records,
-    _ => {
-      probabilities += 1
-      0.3
-    },
-    x => {
-      features += 1
-      [x, x * x]
-    },
-    () => {
-      numbers += 1
-      rng.float()
-    },
-  )
-
-  expect probabilities == 500 and features == 500 and numbers <= 1000
-}
 
 test "the largest random number picks the last position" (count: u32) {
   expect scaled_below(Int(count) + 1, almost_one) == Int(count)
@@ -172,40 +88,4 @@ test "the last record of a long list can be moved to any position" {
   position = each(0, 1, 499, 998, 999)
   numbers = List.filled(998, almost_one) + [(F64(position) + 0.5) / 1000.0]
   expect shuffled_by(numbers)[position] == 999
-}
-
-type Fault = sound | probability | feature_count | not_finite | too_large
-
-test "if several records are bad, the refusal is about the first of them" {
-  faults = List.filled_by(4, _ => each(Fault.all))
-  rows = [row(0.5, [1.0, 1.0])] + faults.map(fault => match fault {
-    :sound => row(0.5, [1.0, 1.0])
-    :probability => row(1.5, [1.0, 1.0])
-    :feature_count => row(0.5, [1.0])
-    :not_finite => row(1.0, [1.0, F64.nan()])
-    :too_large => row(0.5, [1.0, 6e307])
-  })
-
-  first = faults.find_where(fault => fault != :sound) else 0
-  expected: Invalid = match faults[first] {
-    :sound => {
-      expect draw_rows(rows, () => 0.5) succeeds
-      return
-    }
-    :probability => :probability(first + 1)
-    :feature_count => :feature_count(first + 1)
-    :not_finite => :not_finite(first + 1, 1)
-    :too_large => :too_large(1)
-  }
-
-  expect draw_rows(rows, no_numbers) fails Invalid(refusal) and refusal == expected
-}
-
-test "a feature at the limit of 1e308 gives finite totals, and one just over it is refused" {
-  (number, sign) = (each(0.0, almost_one), each(1.0, -1.0))
-  rows = [row(0.5, [1e308 / 4.0]), row(0.5, [sign * (1e308 / 4.0)])]
-  outcome = draw_rows(rows, () => number).balances[0]
-  expect outcome.total == (1.0 + sign) * (1e308 / 4.0)
-  expect outcome.estimate.is_finite() and outcome.imbalance == outcome.estimate - outcome.total
-  expect draw_rows(rows + [row(1.0, [1e293])], no_numbers) fails Invalid.too_large(0)
 }

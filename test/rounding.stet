@@ -12,7 +12,7 @@ import /tests/support/scripts { best_of, check }
 type Shape =
   | dense     // Just the first few do, one for each record.
   | sparse    // Flags, of which each record has about three.
-  | groups    // Each record has a feature to itself, and those are spread evenly among the rest.
+  | private   // Each record has a feature to itself, and those are spread evenly among the rest.
   | repeated  // Each feature is listed twice.
   | outliers  // A record's later features can dwarf its earlier ones.
 
@@ -27,7 +27,7 @@ fn made_up_population(
     List.filled_by(feature_count, i => match shape {
       :dense => values[i]
       :sparse => F64(Int(rng.below(feature_count) < 3))
-      :groups => F64(Int(i == record * feature_count / count))
+      :private => F64(Int(i == record * feature_count / count))
       :repeated => values[i / 2]
       :outliers => values[i] * 10.0.powi(rng.between(-30, 30))
     })

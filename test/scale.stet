@@ -11,7 +11,7 @@ type Shape =
   | dense   // Even probabilities, and features between 0 and 1.
   | uneven  // Probabilities that are down to 1e-12 from 0 or from 1.
   | half_certain
-  | groups    // Features that are mostly zero. The last groups have only a few members.
+  | flags     // Features that are mostly zero. Only a few records have the last flags.
   | repeated  // Features that repeat or nearly repeat each other, or are always zero.
   | outliers
 
@@ -22,17 +22,17 @@ fn made_up_record(shape: Shape, feature_count: Size, edit rng: random.Rng) -> Ro
   probability = match shape {
     :uneven => if rng.chance(0.5) { small } else { 1.0 - small }
     :half_certain => if rng.chance(0.5) { 1.0 } else { even_probability }
-    :dense | :groups | :repeated | :outliers => even_probability
+    :dense | :flags | :repeated | :outliers => even_probability
   }
 
-  var group = 1
-  while rng.chance(0.2) { group += 1 }
+  var flag = 1
+  while rng.chance(0.2) { flag += 1 }
   common = rng.float()
   features = List.filled_by(feature_count, i => {
     if i == 0 { return probability }
     match shape {
       :dense | :uneven | :half_certain => rng.float()
-      :groups => if i == group { probability } else { 0.0 }
+      :flags => if i == flag { probability } else { 0.0 }
       :repeated => [0.0, common, 3.0 * common - probability, common + 1e-12 * rng.normal()][i % 4]
       :outliers => rng.normal() * if rng.chance(1e-4) { 10.0.powi(rng.between(3, 15)) } else { 1.0 }
     }

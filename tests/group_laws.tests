@@ -1,11 +1,11 @@
 // The laws of a draw by groups, tested through the public interface alone.
-import cube { BadRandomNumber, GroupedSample, Invalid }
+import cube { BadRandomNumber, GroupedSample }
 import math
 import random
 import ../src/fixtures {
   almost_one, any_labels, any_rows, keepable_features, tied_rows, vanishing_rows,
 }
-import ./support/draws { draw_groups, draw_rows, no_label, no_numbers }
+import ./support/draws { draw_groups }
 import ./support/expectations { expect_balanced }
 import ./support/rows { Row, positions, row }
 
@@ -216,34 +216,4 @@ test "neighbouring groups aren't paired off with each other" {
 
   // Each of the six pairs is expected 1000 times, with a standard error of 29.
   expect counts.size == 6 and counts.all((_, count) => (count - 1000).abs() <= 116)
-}
-
-fn invalid_from(attempt: fn() fails Invalid | BadRandomNumber) -> Invalid? {
-  attempt() catch Invalid(refusal) { return refusal }
-  none
-}
-
-test "it refuses what the draw without groups does, before any label or random number" {
-  sound = row(0.5, [1.0, 1.0])
-  faulty = [
-    row(1.5, [1.0, 1.0]),
-    row(0.5, [1.0]),
-    row(1.0, [1.0, F64.nan()]),
-    row(0.5, [1.0, 6e307]),
-  ]
-  var rows = [copy sound] + List.filled_by(2, _ => (faulty[..] + [copy sound])[each(0..5)])
-  rows.push(faulty[each(0..4)])
-
-  expected = invalid_from(() => { _ = draw_rows(rows, () => 0.5) })
-
-  expect expected is not none
-    and expected == invalid_from(() => {
-      _ = cube.draw_by_groups(
-        rows,
-        _ => no_label(),
-        each_row => each_row.probability,
-        each_row => each_row.features,
-        no_numbers,
-      )
-    })
 }

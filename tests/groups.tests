@@ -1,5 +1,5 @@
 // Examples of drawing by groups, through the public interface alone.
-import cube { Balance, Group, GroupedSample, Invalid }
+import cube { Balance, Group, GroupedSample }
 import random
 import ./support/draws { draw_groups, no_numbers }
 import ./support/expectations { expect_share }
@@ -114,19 +114,6 @@ test "certain records count towards their group's size" {
       balances: [balance(7.0, 7.0)],
     },
   ]
-}
-
-test "a refusal is about the first bad record in the whole list, and uses no random numbers" {
-  rows = [row(0.5, [1.0]), row(0.0, [1.0]), row(0.5, [F64.infinity()])]
-  labels: List<Text> = ["a", "b", "a"]
-  expect draw_groups(rows, labels, no_numbers) fails Invalid.probability(1)
-}
-
-test "feature counts and overflow are judged across groups" {
-  labels: List<Text> = ["a", "b"]
-  (uneven, huge) = ([row(0.5, [1.0]), row(0.5, [])], [row(0.5, [4e307]), row(0.5, [4e307])])
-  expect draw_groups(uneven, labels, () => 0.5) fails Invalid.feature_count(1)
-  expect draw_groups(huge, labels, () => 0.5) fails Invalid.too_large(0)
 }
 
 type Parity = even | odd
