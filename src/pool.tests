@@ -1,8 +1,7 @@
 import math
 import random
-import ./fixtures {
-  Paths, any_labels, any_rows, keepable_features, population_of, tied_rows, vanishing_rows,
-}
+import ./fixtures { Paths, any_labels, any_rows, population_of, tied_rows, vanishing_rows }
+import /tests/support/keepable { keepable_features }
 import /tests/support/rows { Row, positions, row }
 
 type FewRecords = Int where 0 <= it <= 8

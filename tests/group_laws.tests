@@ -2,11 +2,10 @@
 import cube { BadRandomNumber, GroupedSample }
 import math
 import random
-import ../src/fixtures {
-  almost_one, any_labels, any_rows, keepable_features, tied_rows, vanishing_rows,
-}
+import ../src/fixtures { almost_one, any_labels, any_rows, tied_rows, vanishing_rows }
 import ./support/draws { draw_groups }
 import ./support/expectations { expect_balanced }
+import ./support/keepable { keepable_features }
 import ./support/rows { Row, positions, row }
 
 type FeatureCount = Int where 0 <= it <= 6
