@@ -4,6 +4,7 @@ import math
 import random
 import ../src/fixtures { almost_one, any_labels, any_rows, tied_rows, vanishing_rows }
 import ./support/draws { Plan, draw_groups, draw_groups_within, no_numbers, unlimited }
+import ./support/expectations { expect_share }
 import ./support/rows { positions, row }
 
 type FeatureCount = Int where 0 <= it <= 6
@@ -33,7 +34,7 @@ fn Plan.ranked(self, feature: Size) -> List<Size> {
   uncertain.sorted_by(record => -@weighted(record, feature).abs())
 }
 
-// Returns each feature's smallest generous limit, worked out plainly from the ticket's words.
+// Returns each feature's smallest generous limit, worked out plainly as NOTES.md defines it.
 fn Plan.generous_limits(self) -> List<F64> {
   List.filled_by(@rows[0].features.size, feature => {
     count = if @labels is none { feature + 1 } else { 2 * (feature + 1) }
@@ -202,44 +203,42 @@ test "a first feature in proportion to probabilities that add up to a whole numb
   expect first.imbalance.abs() <= 1e-10 * first.total.abs()
 }
 
-test "an auditor who raises each named invoice's probability ends up within the limit" {
+test "an auditor who makes the listed invoices certain is refused once, and then within the limit" {
   var rng = random.new(2027)
   values =
     List.filled_by(5000, i => if i % 1000 == 7 { 60_000.0 } else { 100.0 + 400.0 * rng.float() })
   labels = List.filled_by(5000, i => i % 12)
-  var plan = Plan { rows: values.map(value => row(0.05, [value])), labels: each(none, labels) }
+  plan = Plan { rows: values.map(value => row(0.05, [value])), labels: each(none, labels) }
   limits = [0.1 * values.sum()]
+  refusal = plan.too_tight(limits) else panic("the limit was accepted")
+  listed = refusal.to_make_certain
+  expect listed == [7, 1007, 2007, 3007, 4007]
 
-  var raised = List<Size>()
-  for _ in 0..10 {
-    sample = plan.draw_within(limits, () => rng.float()) catch LimitTooTight(refusal) {
-      plan.rows[refusal.record].probability = 1.0
-      raised.push(refusal.record)
-      continue
-    }
-
-    plan.expect_within(limits, sample)
+  // Stopping partway through the list isn't enough.
+  for done, next in listed {
+    expect plan.with_certain(listed[..done]).too_tight(limits)?.record == next
   }
 
-  expect raised == [7, 1007, 2007, 3007, 4007]
+  followed = plan.with_certain(listed)
+  for _ in 0..5 {
+    followed.expect_within(limits, followed.draw_within(limits, () => rng.float()))
+  }
 }
 
-test "the samples that come within a limit still honour each probability" {
+test "a limit refuses every draw or none, so its samples still honour each probability" {
   rows = [row(0.1, [9.0]), row(0.5, [2.0]), row(0.5, [-6.0]), row(0.8, [1.0])]
   plan = Plan { rows, labels: each(none, [0, 0, 1, 1]) }
+  worst_case = if plan.labels is none { 90.0 } else { 102.0 }
 
   // Samples with record 0 are off by about 80, and the others by far less.
   limit = each(20.0, 85.0, 90.0, 102.0)
-  var rng = random.new(2027), given = 0.0, counts = List.filled(4, 0.0)
+  var rng = random.new(2027), given = 0, counts = List.filled(4, 0)
   for _ in 0..3000 {
     sample = plan.draw_within([limit], () => rng.float()) catch LimitTooTight(_) { continue }
-    given += 1.0
-    for record in sample.chosen { counts[record] += 1.0 }
+    given += 1
+    for record in sample.chosen { counts[record] += 1 }
   }
 
-  expect given == 3000.0 or (given == 0.0 and limit < plan.generous_limits()[0])
-  for record, one in rows {
-    standard_error = (one.probability * (1.0 - one.probability) * given).sqrt()
-    expect counts[record].is_near(one.probability * given, 4.0 * standard_error)
-  }
+  expect given == if limit < worst_case { 0 } else { 3000 }
+  for record, one in rows { expect_share(counts[record], given, one.probability) }
 }
