@@ -1,8 +1,8 @@
 // Populations that are refused for a bad record, through the public interface alone.
 import cube { BadRandomNumber, Invalid }
 import ../src/fixtures { almost_one }
-import ./support/draws { draw_groups, draw_rows, no_label, no_numbers }
-import ./support/rows { row }
+import ./support/draws { Plan, draw_groups, draw_rows, no_label, no_numbers }
+import ./support/rows { Row, row }
 
 test "a bad record is refused before any random number is used" {
   rows = [row(0.5, [1.0]), row(0.5, [1.0]), row(0.0, [1.0])]
@@ -86,4 +86,22 @@ test "a draw by groups refuses what `draw` does, before any label or random numb
         no_numbers,
       )
     })
+}
+
+test "all four draws refuse a record for its probability, then its feature count, then a value" {
+  cases: List<(Row, Invalid)> = [
+    (row(0.0, [F64.nan()]), :probability(1)),
+    (row(0.5, [F64.nan()]), :feature_count(1)),
+    (row(0.5, [F64.nan(), F64.infinity()]), :not_finite(1, 0)),
+  ]
+
+  (faulty, expected) = cases[each(0..3)]
+  plan = Plan.of([row(0.5, [1.0, 1.0]), faulty], is_grouped: each(false, true))
+  expect plan.draw(no_numbers) fails Invalid(refusal) and refusal == expected
+  expect plan.draw_within([], no_numbers) fails Invalid(refusal) and refusal == expected
+}
+
+test "a feature that's too large is refused before a bad limit" {
+  plan = Plan.of(List.filled(2, row(0.5, [4e307])), is_grouped: each(false, true))
+  expect plan.draw_within([-1.0], no_numbers) fails Invalid.too_large(0)
 }

@@ -133,3 +133,27 @@ test "a label can be anything that a map's key can" {
   expect labels_of(words, word => if word.size == 3 { "short" } else { "long" })
     == ["long", "short"]
 }
+
+fn first_letter(word: Text) -> Str { word[..1] }
+
+fn length(word: Text) -> List<F64> { [F64(word.size)] }
+
+test "a label can be borrowed from its record, with or without limits" (
+  seed: u32,
+  has_limit: Bool,
+) {
+  var rng = random.new(seed)
+  words: List<Text> = ["wasp", "ant", "worm", "asp"]
+  sample: GroupedSample<Str> = if has_limit {
+    cube.draw_by_groups_within(words, first_letter, _ => 0.5, length, [16.0], () => rng.float())
+  } else {
+    cube.draw_by_groups(words, first_letter, _ => 0.5, length, () => rng.float())
+  }
+
+  expect sample.groups.map(group => group.label) == ["w", "a"]
+  for group in sample.groups {
+    expect group.record_count == 2 and group.share == 1.0 and group.chosen.size == 1
+  }
+
+  expect sample.balances == [balance(14.0, 14.0)] and sample.rounded.is_empty()
+}

@@ -1,6 +1,6 @@
 // Examples of drawing within limits, and of limits that are refused, through the public interface
 // alone.
-import cube { BadLimit, Balance, GroupedSample, Invalid, LimitTooTight, Sample }
+import cube { BadLimit, BadRandomNumber, Balance, GroupedSample, Invalid, LimitTooTight, Sample }
 import math
 import random
 import ./support/draws {
@@ -94,6 +94,40 @@ test "with no limit, 50 invoices in proportion to value reproduce the total" (se
   expect sample.chosen.size == 50 and sample.balances[0].imbalance.abs() < 1e-6
 }
 
+test "a bad random number is refused at once after the limits are accepted" {
+  plan = Plan.of(List.filled(2, row(0.5, [1.0])), is_grouped: each(false, true))
+  var calls = 0
+  expect plan.draw_within([4.0], () => {
+    calls += 1
+    1.5
+  }) fails BadRandomNumber(refusal) and refusal.value == 1.5
+
+  expect calls == 1
+}
+
+test "by groups within limits, each function is called once per record, in order" {
+  var labelled = List<Size>(), weighed = List<Size>(), measured = List<Size>()
+  _ = cube.draw_by_groups_within(
+    positions(3),
+    i => {
+      labelled.push(i)
+      i
+    },
+    i => {
+      weighed.push(i)
+      0.5
+    },
+    i => {
+      measured.push(i)
+      [1.0]
+    },
+    [4.0],
+    () => 0.5,
+  )
+
+  expect labelled == [0, 1, 2] and weighed == labelled and measured == labelled
+}
+
 // Which limits are too tight.
 
 test "a limit has to cover the largest swing, or two for the second feature, or twice as many" {
@@ -114,6 +148,12 @@ test "a limit isn't too tight just because its caller rounded the sum differentl
   rows = [0.7, 0.2, 0.1].map(value => row(0.5, [0.0, 0.0, value / 2.0]))
   expect 0.7 + 0.2 + 0.1 < math.exact_sum([0.7, 0.2, 0.1])
   expect Plan.of(rows).too_tight([0.0, 0.0, 0.7 + 0.2 + 0.1]) is none
+}
+
+test "a limit may fall short of the worst case by 1e-12 of it, and no more" {
+  plan = Plan.of([row(0.5, [5e11])], is_grouped: each(false, true))
+  expect plan.too_tight([999_999_999_999.5]) is none
+  expect plan.too_tight([999_999_999_998.0]) == listing(0, 999_999_999_998.0, [0])
 }
 
 test "a limit of 0 is accepted just when no uncertain record has any of the feature" {
@@ -182,6 +222,17 @@ test "by groups, the limit has to cover two of the records that aren't listed" {
   rows = beside_a_certain_thousand()
   expect Plan.of(rows, is_grouped: true).too_tight([16.0]) == listing(0, 16.0, [1, 3])
   expect Plan.of(rows, is_grouped: true).too_tight([15.0]) == listing(0, 15.0, [1, 3, 2])
+}
+
+test "the second feature's limit covers two of the records that aren't listed, or four by groups" {
+  rows = [4.0, 9.0, -7.0, 6.0, 8.0, 5.0].map(value => row(0.5, [0.0, value]))
+  expect Plan.of(rows).too_tight([0.0, 34.0]) is none
+  expect Plan.of(rows).too_tight([0.0, 33.0]) == listing(1, 33.0, [1])
+
+  grouped = Plan { rows, labels: [0, 1, 2, 0, 1, 2] }
+  expect grouped.too_tight([0.0, 60.0]) is none
+  expect grouped.too_tight([0.0, 44.0]) == listing(1, 44.0, [1, 4])
+  expect grouped.too_tight([0.0, 43.0]) == listing(1, 43.0, [1, 4, 2])
 }
 
 test "a refusal only lists the records that its own feature needs" {
