@@ -1,8 +1,9 @@
 // Made-up populations and other helpers that the tests share.
 import math
 import random
-import /tests/support/rows { Row, row }
 import ./population { Population }
+import ./walker { Walker }
+import /tests/support/rows { Row, row }
 
 // The largest random number.
 pub const almost_one = 1.0 - F64.epsilon() / 2.0
@@ -60,6 +61,22 @@ pub fn any_rows(edit rng: random.Rng, count: Size, feature_count: Size) -> List<
 pub fn any_labels(edit rng: random.Rng, count: Size) -> List<Int> {
   group_count = rng.between(1, 2 * count + 1) / rng.between(1, 8) + 1
   List.filled_by(count, _ => rng.below(group_count))
+}
+
+// Returns each record's weight, partway through a walk or a pool.
+pub fn current_weights<Tag>(rows: [Row], is_chosen: [Bool], walkers: [Walker<Tag>]) -> List<F64> {
+  var weights = List.filled_by(rows.size, i => {
+    if is_chosen[i] { 1.0 / rows[i].probability } else { 0.0 }
+  })
+
+  for walker in walkers { weights[walker.record] = walker.weight.value }
+  weights
+}
+
+pub fn keeps_total(rows: [Row], weights: [F64], feature: Size) -> Bool {
+  values = rows.map(each_row => each_row.features[feature])
+  error = math.exact_dot(weights, values) - math.exact_sum(values)
+  error.abs() <= 1e-10 * values.sum(value => value.abs())
 }
 
 // Expects the combination to cancel, to within a small share of the lengths that went into it, or

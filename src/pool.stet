@@ -10,11 +10,12 @@ import ./basis { Basis }
 import ./population { Population }
 import ./prefixes { Prefixes }
 import ./triangle { combination }
-import ./walk { Leftover, feature_units }
-import ./weight { Weight, random_move }
+import ./walk { Leftover }
+import ./walker { Walker, feature_units, take_step }
+import ./weight { Weight }
 
-// An undecided record.
-type Member { record: Size, group: Size, probability: F64, features: List<F64>, weight: Weight }
+// What the links need to know about an undecided record. The probability is the stated one.
+type Membership { group: Size, probability: F64 }
 
 // Raises a record's weight, and takes the probability for that from its partner.
 type Link { record: Size, partner: Size? }
@@ -25,7 +26,7 @@ type Link { record: Size, partner: Size? }
 pub type Pool {
   pub readonly is_chosen: List<Bool>,
   feature_count: Size,
-  members: List<Member>,
+  members: List<Walker<Membership>>,
   links: List<Link>,
 }
   claim every member in @members {
@@ -89,10 +90,8 @@ pub fn Pool.fly<E>(
   for group, leftovers in groups {
     for leftover in leftovers.sorted_by(leftover => -population.probabilities[leftover.record]) {
       Leftover { record, weight } = leftover
-      var features = copy population.features(record)
-      for i, unit in units { features[i] /= unit }
-      probability = population.probabilities[record]
-      pool.members.push(Member { record, group, probability, features, weight })
+      tag = Membership { group, probability: population.probabilities[record] }
+      pool.members.push(Walker.new(population, units, record, weight, tag))
     }
 
     pool.advance(edit basis, happens)
@@ -219,7 +218,7 @@ fn Pool.step_or_relax<E>(edit self, edit kept: Prefixes, happens: fn(F64) -> Boo
 pub fn Pool.undecided(self) -> List<Size> { @members.map(member => member.record) }
 
 fn Pool.has_partner(self, position: Size) -> Bool {
-  0 < position < @members.size and @members[position - 1].group == @members[position].group
+  0 < position < @members.size and @members[position - 1].tag.group == @members[position].tag.group
 }
 
 // Returns a link for each member that has a partner, and for each one that's alone in its group.
@@ -276,7 +275,7 @@ fn Pool.direction(self, links: [Link], coefficients: [F64]) -> List<F64> {
     at = links.find_where(link => link.record == member.record) else continue
     rates[i] = coefficients[at]
     if @has_partner(i) {
-      rates[i - 1] -= coefficients[at] * (member.probability / @members[i - 1].probability)
+      rates[i - 1] -= coefficients[at] * (member.tag.probability / @members[i - 1].tag.probability)
     }
   }
 
@@ -288,8 +287,8 @@ fn Pool.effect(self, link: Link) -> List<F64> {
   combination(@members, member => member.features, @direction([link], [1.0]), @feature_count)
 }
 
-// Moves forward or backward along the first few links, and decides the member that stopped the move
-// along with any that tied. Returns the positions that they were removed from, in turn.
+// Takes a step along the first few links. Returns the positions that it removed decided members
+// from, in turn.
 fn Pool.step<E>(edit self, coefficients: [F64], happens: fn(F64) -> Bool fails E) -> List<Size>
     fails E {
   require coefficients.size <= @links.size and @members.size > 0
@@ -304,19 +303,5 @@ fn Pool.step<E>(edit self, coefficients: [F64], happens: fn(F64) -> Bool fails E
   }
 
   direction = @direction(@links[..coefficients.size], coefficients)
-  move = random_move(@members, member => member.weight, direction, happens)
-  var decided = List<Size>()
-  for i, rate in reverse direction {
-    invariant @members.size == old @members.size - decided.size and i <= @members.size
-    invariant i > move.stopper or decided.size >= 1
-
-    is_at_limit = @members[i].weight.shift(move.distance * rate)
-    if i == move.stopper or is_at_limit {
-      member = @members.remove(i)
-      @is_chosen[member.record] = member.weight.is_full()
-      decided.push(i)
-    }
-  }
-
-  decided
+  take_step(edit @members, edit @is_chosen, direction, happens)
 }

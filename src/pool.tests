@@ -1,6 +1,8 @@
-import math
 import random
-import ./fixtures { Paths, any_labels, any_rows, population_of, tied_rows, vanishing_rows }
+import ./fixtures {
+  Paths, any_labels, any_rows, current_weights, keeps_total, population_of, tied_rows,
+  vanishing_rows,
+}
 import /tests/support/keepable { keepable_features }
 import /tests/support/rows { Row, positions, row }
 
@@ -23,20 +25,7 @@ fn fly_all(rows: [Row], groups: [List<Size>], happens: fn(F64) -> Bool) -> Pool 
   Pool.fly(population_of(rows), leftovers, happens)
 }
 
-fn Pool.weights(self, rows: [Row]) -> List<F64> {
-  var weights = List.filled_by(rows.size, i => {
-    if @is_chosen[i] { 1.0 / rows[i].probability } else { 0.0 }
-  })
-
-  for member in @members { weights[member.record] = member.weight.value }
-  weights
-}
-
-fn Pool.keeps_total(self, rows: [Row], feature: Size) -> Bool {
-  values = rows.map(each_row => each_row.features[feature])
-  error = math.exact_dot(@weights(rows), values) - math.exact_sum(values)
-  error.abs() <= 1e-10 * values.sum(value => value.abs())
-}
+fn Pool.weights(self, rows: [Row]) -> List<F64> { current_weights(rows, @is_chosen, @members) }
 
 // Whether the group's current probabilities add up to between its share's floor and its ceiling.
 fn Pool.keeps_share(self, rows: [Row], group: [Size]) -> Bool {
@@ -75,7 +64,7 @@ test "the flight keeps every total and share, and leaves at most two records per
   (rows, groups) = (any_rows(edit rng, count, feature_count), any_groups(edit rng, count))
   pool = fly_all(rows, groups, chance => rng.chance(chance))
   expect pool.undecided().size <= 2 * feature_count
-  for feature in 0..feature_count { expect pool.keeps_total(rows, feature) }
+  for feature in 0..feature_count { expect keeps_total(rows, pool.weights(rows), feature) }
   for group in groups { expect pool.keeps_share(rows, group) }
 }
 
@@ -111,7 +100,7 @@ test "the landing keeps every share, and the earlier totals as it gives up each 
       expect kept.dimension() == kept_before - 1 and pool.undecided().size <= 2 * kept_before
     }
 
-    for feature in 0..kept.dimension() { expect pool.keeps_total(rows, feature) }
+    for feature in 0..kept.dimension() { expect keeps_total(rows, pool.weights(rows), feature) }
     for group in groups { expect pool.keeps_share(rows, group) }
   }
 }
@@ -152,7 +141,7 @@ test "the landing keeps each feature until no move could keep it and those befor
     undecided = pools[step - 1].undecided()
     movable = groups.map(group => group.filter(record => undecided.has(record)))
     kept = min(kept, keepable_features(rows, movable))
-    for feature in 0..kept { expect pools[step].keeps_total(rows, feature) }
+    for feature in 0..kept { expect keeps_total(rows, pools[step].weights(rows), feature) }
   }
 }
 

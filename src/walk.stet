@@ -3,18 +3,16 @@
 import ./basis { Basis }
 import ./population { Population }
 import ./prefixes { Prefixes }
-import ./weight { Weight, random_move }
+import ./walker { Walker, feature_units, take_step }
+import ./weight { Weight }
 
 // Records are visited out of order, so each is fetched from memory this many turns early.
 const look_ahead = 8
 
-// An undecided record.
-type Walker { record: Size, features: List<F64>, weight: Weight }
-
 // A record that a flight left undecided.
 pub data Leftover { record: Size, weight: Weight }
 
-pub type Walk { pub readonly is_chosen: List<Bool>, feature_count: Size, walkers: List<Walker> }
+pub type Walk { pub readonly is_chosen: List<Bool>, feature_count: Size, walkers: List<Walker<()>> }
   claim @walkers.size <= @feature_count + 1
   claim every walker in @walkers {
     walker.record < @is_chosen.size and walker.features.size == @feature_count
@@ -74,9 +72,8 @@ pub fn Walk.fly<E>(population: Population, order: [Size], happens: fn(F64) -> Bo
 
     if order.get(at + look_ahead) is some(upcoming) { population.prefetch(upcoming) }
 
-    var features = copy population.features(record)
-    for i, unit in units { features[i] /= unit }
-    walk.walkers.push(Walker { record, features, weight: Weight(population.probabilities[record]) })
+    weight = Weight(population.probabilities[record])
+    walk.walkers.push(Walker.new(population, units, record, weight, tag: ()))
     walk.advance(edit basis, happens)
   }
 
@@ -99,26 +96,13 @@ fn Walk.advance<E>(edit self, edit basis: Basis, happens: fn(F64) -> Bool fails 
     decreases @backlog(basis)
 
     :dependent(direction) = basis.add(@walkers[basis.size()].features) else continue
-    decided = @step(direction, happens)
+    decided = take_step(edit @walkers, edit @is_chosen, direction, happens)
     for earlier, position in decided {
       invariant basis.size() <= @walkers.size + decided.size - earlier
 
       if position < basis.size() { basis.remove(position) }
     }
   }
-}
-
-// Returns each feature's total magnitude. In these units, a feature that's measured in billions
-// can't drown one that's measured in millionths. Records that are certain take no part in the walk,
-// so they don't count, and they're often the largest.
-pub fn feature_units(population: Population) -> List<F64> {
-  var totals = List.filled(population.feature_count, 0.0)
-  for record in 0..population.size() {
-    if population.is_certain(record) { continue }
-    for i, value in population.features(record) { totals[i] += value.abs() }
-  }
-
-  totals.map(total => if total == 0.0 { 1.0 } else { total })
 }
 
 // Decides the remaining records, by giving up the features one at a time, from last to first.
@@ -152,50 +136,12 @@ fn Walk.step_or_relax<E>(edit self, edit kept: Prefixes, happens: fn(F64) -> Boo
   }
 
   direction = kept.first_dependency() else return kept.shorten()
-  for position in @step(direction, happens) { kept.remove(position) }
+  decided = take_step(edit @walkers, edit @is_chosen, direction, happens)
+  for position in decided { kept.remove(position) }
 }
 
 pub fn Walk.undecided(self) -> List<Size> { @walkers.map(walker => walker.record) }
 
 pub fn Walk.leftovers(self) -> List<Leftover> {
   @walkers.map(walker => Leftover { record: walker.record, weight: walker.weight })
-}
-
-// Moves forward or backward along a direction, and decides the walker that stopped the move along
-// with any that tied. Returns the positions that they were removed from, in turn.
-fn Walk.step<E>(edit self, direction: [F64], happens: fn(F64) -> Bool fails E) -> List<Size>
-    fails E {
-  require 1 <= direction.size <= @walkers.size
-
-  claim if succeeds {
-    result.size >= 1 and @walkers.size == old @walkers.size - result.size
-  }
-
-  claim if succeeds {
-    every earlier, position in result { position < old @walkers.size - earlier }
-  }
-
-  move = random_move(@walkers, walker => walker.weight, direction, happens)
-  var decided = List<Size>()
-  for i, rate in reverse direction {
-    invariant @walkers.size == old @walkers.size - decided.size and i <= @walkers.size
-    invariant i > move.stopper or decided.size >= 1
-
-    is_at_limit = @walkers[i].weight.shift(move.distance * rate)
-    if i == move.stopper or is_at_limit {
-      @decide(i)
-      decided.push(i)
-    }
-  }
-
-  decided
-}
-
-fn Walk.decide(edit self, position: Size) {
-  require position < @walkers.size
-
-  claim @walkers.size == old @walkers.size - 1
-
-  walker = @walkers.remove(position)
-  @is_chosen[walker.record] = walker.weight.is_full()
 }

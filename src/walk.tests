@@ -1,6 +1,5 @@
-import math
 import random
-import ./fixtures { Paths, any_rows, population_of, vanishing_rows }
+import ./fixtures { Paths, any_rows, current_weights, keeps_total, population_of, vanishing_rows }
 import /tests/support/rows { Row, positions, row }
 
 type FewRecords = Int where 0 <= it <= 8
@@ -10,20 +9,7 @@ fn fly_in_order(rows: [Row], happens: fn(F64) -> Bool) -> Walk {
   Walk.fly(population_of(rows), positions(rows.size), happens)
 }
 
-fn Walk.weights(self, rows: [Row]) -> List<F64> {
-  var weights = List.filled_by(rows.size, i => {
-    if @is_chosen[i] { 1.0 / rows[i].probability } else { 0.0 }
-  })
-
-  for walker in @walkers { weights[walker.record] = walker.weight.value }
-  weights
-}
-
-fn Walk.keeps_total(self, rows: [Row], feature: Size) -> Bool {
-  values = rows.map(each_row => each_row.features[feature])
-  error = math.exact_dot(@weights(rows), values) - math.exact_sum(values)
-  error.abs() <= 1e-10 * values.sum(value => value.abs())
-}
+fn Walk.weights(self, rows: [Row]) -> List<F64> { current_weights(rows, @is_chosen, @walkers) }
 
 test "a step goes as far as it can, and the longer way is the less likely" {
   rows = [row(0.5, [1.0]), row(0.8, [1.0])]
@@ -66,7 +52,7 @@ test "the flight keeps every total, and leaves at most one record per feature" (
   rows = any_rows(edit rng, count, feature_count)
   walk = fly_in_order(rows, chance => rng.chance(chance))
   expect walk.undecided().size <= feature_count
-  for feature in 0..feature_count { expect walk.keeps_total(rows, feature) }
+  for feature in 0..feature_count { expect keeps_total(rows, walk.weights(rows), feature) }
 }
 
 test "features that repeat others leave no more records undecided" (seed: u32) {
@@ -111,7 +97,7 @@ test "the landing keeps the earlier features' totals as it gives up each later o
       expect kept.dimension() == kept_before - 1 and walk.undecided().size <= kept_before
     }
 
-    for feature in 0..kept.dimension() { expect walk.keeps_total(rows, feature) }
+    for feature in 0..kept.dimension() { expect keeps_total(rows, walk.weights(rows), feature) }
   }
 }
 
