@@ -8,11 +8,13 @@ import ./src/grouping { Grouping }
 import ./src/limits { check_limits, is_sound_limit }
 import ./src/population { Population }
 import ./src/positions { are_ascending_positions, positions_where }
+import ./src/randomness { check_number, happens, next_number, scaled_below, visiting_order }
 import ./src/report
 import ./src/strata { Outcome }
 import ./src/walk { Walk }
 
 pub type BadLimit = limits.BadLimit
+pub type BadRandomNumber = randomness.BadRandomNumber
 pub type Balance = balance.Balance
 pub type Group<Label> = report.Group<Label>
 pub type GroupedSample<Label> = report.GroupedSample<Label>
@@ -29,15 +31,6 @@ pub data Sample {
 
   // One for each feature, in order. It's empty if there were no records to take features from.
   balances: List<Balance>,
-}
-
-// A good random number is never blamed.
-pub data BadRandomNumber { value: F64 } where not (0.0 <= value < 1.0)
-
-BadRandomNumber is Shown {
-  fn text(self) -> Text {
-    "a random number has to be at least 0 and below 1, but one was {@value}"
-  }
 }
 
 // Draws a balanced sample.
@@ -409,60 +402,4 @@ fn decide_groups(
 
   order = visiting_order(frame, uniform)
   strata.decide(frame, group_of, group_count, order, chance => happens(chance, uniform))
-}
-
-// Returns the uncertain records in a random order. Any order gives the right probabilities. But in
-// a fixed one, some neighbours could never be chosen together.
-fn visiting_order(frame: Population, uniform: fn() -> F64) -> List<Size> fails BadRandomNumber {
-  claim if succeeds { result.all_distinct(record => record) }
-  claim if succeeds {
-    every record in result { record < frame.size() and not frame.is_certain(record) }
-  }
-
-  claim if succeeds { check_number never failed }
-
-  var order = positions_where(frame.size(), record => not frame.is_certain(record))
-  shuffle(edit order, uniform)
-  order
-}
-
-fn shuffle(edit order: [Size], uniform: fn() -> F64) fails BadRandomNumber {
-  claim is_permutation(order, old order)
-
-  for i in 1..order.size { order.swap(i, scaled_below(i + 1, next_number(uniform))) }
-}
-
-// Turns a number that's at least 0 and below 1 into a position below `count`.
-fn scaled_below(count: Size, number: F64) -> Size {
-  require count > 0
-
-  (number * F64(count)).to_int(0, count - 1) else panic("the product never rounds up to the count")
-}
-
-// This tests the top of the range and not the bottom, which includes 0. Otherwise a chance that's
-// finer than the random numbers would come up far too often, and bring a huge weight with it.
-fn happens(chance: F64, uniform: fn() -> F64) -> Bool fails BadRandomNumber {
-  // The numbers that say yes make up a share of the range that's within 1e-15 of the chance.
-  claim if succeeds and 0.0 <= chance <= 1.0 {
-    last next_number returned number
-      and if result { number >= 1.0 - chance - 1e-15 } else { number <= 1.0 - chance + 1e-15 }
-  }
-
-  1.0 - next_number(uniform) <= chance
-}
-
-// Every call of `uniform` has to go through here, or the claims about random numbers won't see it.
-fn next_number(uniform: fn() -> F64) -> F64 fails BadRandomNumber {
-  claim if succeeds { 0.0 <= result < 1.0 }
-
-  number = uniform()
-  check_number(number)
-  number
-}
-
-fn check_number(number: F64) fails BadRandomNumber {
-  claim succeeds == (0.0 <= number < 1.0)
-  claim if fails BadRandomNumber { value } { identical(value, number) }
-
-  if not (0.0 <= number < 1.0) { fail BadRandomNumber { value: number } }
 }
