@@ -6,8 +6,8 @@ pub module
 import ./src/balance
 import ./src/grouping { Grouping }
 import ./src/limits { check_limits, is_sound_limit }
-import ./src/population { Population }
-import ./src/positions { are_ascending_positions, positions_where }
+import ./src/population { Population, weighted_total }
+import ./src/positions { are_ascending_positions }
 import ./src/randomness { check_number, happens, next_number, scaled_below, visiting_order }
 import ./src/report
 import ./src/strata { Outcome }
@@ -20,18 +20,7 @@ pub type Group<Label> = report.Group<Label>
 pub type GroupedSample<Label> = report.GroupedSample<Label>
 pub type Invalid = population.Invalid
 pub type LimitTooTight = limits.LimitTooTight
-
-// Records are named by their positions in the population, in ascending order.
-pub data Sample {
-  chosen: List<Size>,
-
-  // The records that were decided by relaxing features, whether or not they were chosen. There's
-  // at most one per feature, and they account for all of the imbalance.
-  rounded: List<Size>,
-
-  // One for each feature, in order. It's empty if there were no records to take features from.
-  balances: List<Balance>,
-}
+pub type Sample = report.Sample
 
 // Draws a balanced sample.
 //
@@ -79,13 +68,13 @@ pub fn draw<T>(
   // A feature is too large just when its magnitudes ÷ probabilities add up to over 1e308.
   claim if succeeds {
     every feature in 0..result.balances.size {
-      population.weighted_total(records, probability_of, features_of, feature) <= 1e308
+      weighted_total(records, probability_of, features_of, feature) <= 1e308
     }
   }
 
   claim if fails Invalid.too_large(feature) {
     any last in 0..records.size {
-      population.weighted_total(records[..=last], probability_of, features_of, feature) > 1e308
+      weighted_total(records[..=last], probability_of, features_of, feature) > 1e308
     }
   }
 
@@ -179,40 +168,35 @@ pub fn draw_within<T>(
     every record in to_make_certain { probability_of(records[record]) < 1.0 }
   }
 
-  frame = Population.of(records, probability_of, features_of)
-  check_limits(frame, limits, rounded_per_feature: 1)
-  draw_from(frame, uniform)
+  population = Population.of(records, probability_of, features_of)
+  check_limits(population, limits, rounded_per_feature: 1)
+  draw_from(population, uniform)
 }
 
-fn draw_from(frame: Population, uniform: fn() -> F64) -> Sample fails BadRandomNumber {
+fn draw_from(population: Population, uniform: fn() -> F64) -> Sample fails BadRandomNumber {
   claim if succeeds {
-    result.rounded.size <= result.balances.size == frame.feature_count
+    result.rounded.size <= result.balances.size == population.feature_count
   }
 
-  claim if succeeds { are_ascending_positions(result.chosen, frame.size()) }
+  claim if succeeds { are_ascending_positions(result.chosen, population.size()) }
   claim if succeeds {
-    every i in 0..frame.size() {
-      if frame.is_certain(i) { result.chosen.has(i) }
+    every i in 0..population.size() {
+      if population.is_certain(i) { result.chosen.has(i) }
     }
   }
 
-  claim if succeeds { are_ascending_positions(result.rounded, frame.size()) }
+  claim if succeeds { are_ascending_positions(result.rounded, population.size()) }
   claim if succeeds {
-    every i in result.rounded { not frame.is_certain(i) }
+    every i in result.rounded { not population.is_certain(i) }
   }
 
   claim if succeeds { check_number never failed }
 
-  order = visiting_order(frame, uniform)
-  var cube_walk = Walk.fly(frame, order, chance => happens(chance, uniform))
-  rounded = cube_walk.undecided().sorted()
+  order = visiting_order(population, uniform)
+  var cube_walk = Walk.fly(population, order, chance => happens(chance, uniform))
+  rounded = cube_walk.undecided()
   cube_walk.land(chance => happens(chance, uniform))
-
-  chosen = positions_where(frame.size(), record => {
-    frame.is_certain(record) or cube_walk.is_chosen[record]
-  })
-
-  Sample { chosen, rounded, balances: balance.measure(frame, chosen) }
+  report.describe_sample(population, cube_walk.is_chosen, rounded)
 }
 
 // Draws a sample that's balanced within each group, and over the whole population.
@@ -258,13 +242,13 @@ pub fn draw_by_groups<T, Label: Key>(
   // A feature is too large just when its magnitudes ÷ probabilities add up to over 1e308.
   claim if succeeds {
     every feature in 0..result.balances.size {
-      population.weighted_total(records, probability_of, features_of, feature) <= 1e308
+      weighted_total(records, probability_of, features_of, feature) <= 1e308
     }
   }
 
   claim if fails Invalid.too_large(feature) {
     any last in 0..records.size {
-      population.weighted_total(records[..=last], probability_of, features_of, feature) > 1e308
+      weighted_total(records[..=last], probability_of, features_of, feature) > 1e308
     }
   }
 
@@ -317,10 +301,10 @@ pub fn draw_by_groups<T, Label: Key>(
     }
   }
 
-  frame = Population.of(records, probability_of, features_of)
+  population = Population.of(records, probability_of, features_of)
   grouping = Grouping.of(records, label_of)
-  outcome = decide_groups(frame, grouping.group_of, grouping.groups.size, uniform)
-  report.describe_sample(frame, grouping.groups, outcome)
+  outcome = decide_groups(population, grouping.group_of, grouping.groups.size, uniform)
+  report.describe_grouped_sample(population, grouping.groups, outcome)
 }
 
 // Draws the sample that `draw_by_groups` would, but only if no sample could be further off than
@@ -383,23 +367,23 @@ pub fn draw_by_groups_within<T, Label: Key>(
     every record in to_make_certain { probability_of(records[record]) < 1.0 }
   }
 
-  frame = Population.of(records, probability_of, features_of)
-  check_limits(frame, limits, rounded_per_feature: 2)
+  population = Population.of(records, probability_of, features_of)
+  check_limits(population, limits, rounded_per_feature: 2)
   grouping = Grouping.of(records, label_of)
-  outcome = decide_groups(frame, grouping.group_of, grouping.groups.size, uniform)
-  report.describe_sample(frame, grouping.groups, outcome)
+  outcome = decide_groups(population, grouping.group_of, grouping.groups.size, uniform)
+  report.describe_grouped_sample(population, grouping.groups, outcome)
 }
 
 fn decide_groups(
-  frame: Population,
+  population: Population,
   group_of: [Size],
   group_count: Size,
   uniform: fn() -> F64,
 ) -> Outcome fails BadRandomNumber {
-  proved require group_of.size == frame.size() and group_of.all(group => group < group_count)
+  proved require group_of.size == population.size() and group_of.all(group => group < group_count)
 
-  claim if succeeds { result.fits(frame, group_count) }
+  claim if succeeds { result.fits(population, group_count) }
 
-  order = visiting_order(frame, uniform)
-  strata.decide(frame, group_of, group_count, order, chance => happens(chance, uniform))
+  order = visiting_order(population, uniform)
+  strata.decide(population, group_of, group_count, order, chance => happens(chance, uniform))
 }
