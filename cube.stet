@@ -1,12 +1,17 @@
 // Balanced sampling by the cube method: draws a random sample that honours each record's inclusion
 // probability, while keeping estimated totals close to the population's on chosen features.
+//
+// Each draw has its own claims, since those are what its callers can rely on. `draw` and
+// `draw_by_groups` claim why records are refused and which are rounded, and `draw_by_groups` also
+// what it says of each group. The two with limits claim that those are settled first, and what a
+// refusal names.
 
 pub module
 
 import ./src/balance
 import ./src/grouping { Grouping }
 import ./src/limits { check_limits, is_sound_limit }
-import ./src/population { Population, weighted_total }
+import ./src/population { Population, is_sound_record, weighted_total }
 import ./src/positions { are_ascending_positions }
 import ./src/randomness { check_number, happens, next_number, scaled_below, visiting_order }
 import ./src/report
@@ -42,9 +47,7 @@ pub fn draw<T>(
   // A sample only comes from numbers that make sense.
   claim if succeeds {
     every record in records {
-      0.0 < probability_of(record) <= 1.0
-        and features_of(record).size == result.balances.size
-        and features_of(record).all(value => value.is_finite())
+      is_sound_record(probability_of(record), features_of(record), result.balances.size)
     }
   }
 
@@ -59,9 +62,7 @@ pub fn draw<T>(
   // That's the first record with such a fault.
   claim if fails Invalid.probability(i) | Invalid.feature_count(i) | Invalid.not_finite(i, _) {
     every record in records[..i] {
-      0.0 < probability_of(record) <= 1.0
-        and features_of(record).size == features_of(records[0]).size
-        and features_of(record).all(value => value.is_finite())
+      is_sound_record(probability_of(record), features_of(record), features_of(records[0]).size)
     }
   }
 
@@ -130,9 +131,7 @@ pub fn draw_within<T>(
   // A sample only comes from records and limits that make sense.
   claim if succeeds {
     every record in records {
-      0.0 < probability_of(record) <= 1.0
-        and features_of(record).size == result.balances.size
-        and features_of(record).all(value => value.is_finite())
+      is_sound_record(probability_of(record), features_of(record), result.balances.size)
     }
   }
 
@@ -145,9 +144,7 @@ pub fn draw_within<T>(
   // A bad record is refused before any limit.
   claim if fails BadLimit(_) | LimitTooTight(_) {
     every record in records {
-      0.0 < probability_of(record) <= 1.0
-        and features_of(record).size == features_of(records[0]).size
-        and features_of(record).all(value => value.is_finite())
+      is_sound_record(probability_of(record), features_of(record), features_of(records[0]).size)
     }
   }
 
@@ -173,32 +170,6 @@ pub fn draw_within<T>(
   draw_from(population, uniform)
 }
 
-fn draw_from(population: Population, uniform: fn() -> F64) -> Sample fails BadRandomNumber {
-  claim if succeeds {
-    result.rounded.size <= result.balances.size == population.feature_count
-  }
-
-  claim if succeeds { are_ascending_positions(result.chosen, population.size()) }
-  claim if succeeds {
-    every i in 0..population.size() {
-      if population.is_certain(i) { result.chosen.has(i) }
-    }
-  }
-
-  claim if succeeds { are_ascending_positions(result.rounded, population.size()) }
-  claim if succeeds {
-    every i in result.rounded { not population.is_certain(i) }
-  }
-
-  claim if succeeds { check_number never failed }
-
-  order = visiting_order(population, uniform)
-  var cube_walk = Walk.fly(population, order, chance => happens(chance, uniform))
-  rounded = cube_walk.undecided()
-  cube_walk.land(chance => happens(chance, uniform))
-  report.describe_sample(population, cube_walk.is_chosen, rounded)
-}
-
 // Draws a sample that's balanced within each group, and over the whole population.
 //
 // Records form a group if `label_of` gives them equal labels, and it's called once for each record.
@@ -216,9 +187,7 @@ pub fn draw_by_groups<T, Label: Key>(
   // A sample only comes from numbers that make sense.
   claim if succeeds {
     every record in records {
-      0.0 < probability_of(record) <= 1.0
-        and features_of(record).size == result.balances.size
-        and features_of(record).all(value => value.is_finite())
+      is_sound_record(probability_of(record), features_of(record), result.balances.size)
     }
   }
 
@@ -233,9 +202,7 @@ pub fn draw_by_groups<T, Label: Key>(
   // That's the first record with such a fault.
   claim if fails Invalid.probability(i) | Invalid.feature_count(i) | Invalid.not_finite(i, _) {
     every record in records[..i] {
-      0.0 < probability_of(record) <= 1.0
-        and features_of(record).size == features_of(records[0]).size
-        and features_of(record).all(value => value.is_finite())
+      is_sound_record(probability_of(record), features_of(record), features_of(records[0]).size)
     }
   }
 
@@ -329,9 +296,7 @@ pub fn draw_by_groups_within<T, Label: Key>(
   // A sample only comes from records and limits that make sense.
   claim if succeeds {
     every record in records {
-      0.0 < probability_of(record) <= 1.0
-        and features_of(record).size == result.balances.size
-        and features_of(record).all(value => value.is_finite())
+      is_sound_record(probability_of(record), features_of(record), result.balances.size)
     }
   }
 
@@ -344,9 +309,7 @@ pub fn draw_by_groups_within<T, Label: Key>(
   // A bad record is refused before any limit.
   claim if fails BadLimit(_) | LimitTooTight(_) {
     every record in records {
-      0.0 < probability_of(record) <= 1.0
-        and features_of(record).size == features_of(records[0]).size
-        and features_of(record).all(value => value.is_finite())
+      is_sound_record(probability_of(record), features_of(record), features_of(records[0]).size)
     }
   }
 
@@ -372,6 +335,32 @@ pub fn draw_by_groups_within<T, Label: Key>(
   grouping = Grouping.of(records, label_of)
   outcome = decide_groups(population, grouping.group_of, grouping.groups.size, uniform)
   report.describe_grouped_sample(population, grouping.groups, outcome)
+}
+
+fn draw_from(population: Population, uniform: fn() -> F64) -> Sample fails BadRandomNumber {
+  claim if succeeds {
+    result.rounded.size <= result.balances.size == population.feature_count
+  }
+
+  claim if succeeds { are_ascending_positions(result.chosen, population.size()) }
+  claim if succeeds {
+    every i in 0..population.size() {
+      if population.is_certain(i) { result.chosen.has(i) }
+    }
+  }
+
+  claim if succeeds { are_ascending_positions(result.rounded, population.size()) }
+  claim if succeeds {
+    every i in result.rounded { not population.is_certain(i) }
+  }
+
+  claim if succeeds { check_number never failed }
+
+  order = visiting_order(population, uniform)
+  var cube_walk = Walk.fly(population, order, chance => happens(chance, uniform))
+  rounded = cube_walk.undecided()
+  cube_walk.land(chance => happens(chance, uniform))
+  report.describe_sample(population, cube_walk.is_chosen, rounded)
 }
 
 fn decide_groups(

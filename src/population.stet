@@ -29,6 +29,13 @@ pub type Population {
 }
   claim @values.size == @probabilities.size * @feature_count
 
+// Whether a record's numbers make sense, in a population with this many features.
+pub spec fn is_sound_record(probability: F64, features: [F64], feature_count: Int) -> Bool {
+  0.0 < probability <= 1.0
+    and features.size == feature_count
+    and features.all(value => value.is_finite())
+}
+
 // The sum of a feature's magnitudes, each divided by its record's probability.
 pub spec fn weighted_total<T: Exact>(
   records: [T],
@@ -49,10 +56,8 @@ pub fn Population.of<T>(
 ) -> Population fails Invalid {
   claim if succeeds {
     result.size() == records.size and every i, record in records {
-      0.0 < probability_of(record) <= 1.0
+      is_sound_record(probability_of(record), features_of(record), result.feature_count)
         and result.probabilities[i] == probability_of(record)
-        and result.feature_count == features_of(record).size
-        and features_of(record).all(value => value.is_finite())
     }
   }
 
