@@ -7,6 +7,7 @@
 // record has a link to itself alone, since deciding it just rounds the group's size up or down.
 // Only one link per feature can be independent, and that leaves at most two records per feature.
 import ./basis { Basis }
+import ./kept { KeptFeatures }
 import ./population { Population }
 import ./prefixes { Prefixes }
 import ./triangle { combination }
@@ -152,67 +153,64 @@ pub fn Pool.land<E>(edit self, happens: fn(F64) -> Bool fails E) fails E {
   claim never uses Prefixes.shorten except [Pool.step_or_relax]
   claim never uses Weight.shift except [Pool.step_or_relax]
 
-  var kept = @prefixes()
+  var kept = @all_features()
   while not @members.is_empty() {
-    decreases kept.dimension() + @members.size
+    decreases kept.count() + @members.size
 
     @step_or_relax(edit kept, happens)
   }
 }
 
-// Returns the links' effects, followed by the members' features. Those are only there to make the
-// effects of new links from, since starting afresh for each would be far slower than the flight.
-fn Pool.prefixes(self) -> Prefixes {
-  vectors = @links.map(link => @effect(link)) + @members.map(member => member.features)
-  Prefixes.new(vectors, @feature_count)
+fn Pool.all_features(self) -> KeptFeatures {
+  effects = @links.map(link => @effect(link))
+  KeptFeatures.new(effects, @members.map(member => member.features), @feature_count)
 }
 
 // Takes a step that changes no kept feature's total, or if there's none, gives up the last of them.
-fn Pool.step_or_relax<E>(edit self, edit kept: Prefixes, happens: fn(F64) -> Bool fails E) fails E {
-  require kept.size() == @links.size + @members.size and @members.size > 0
+fn Pool.step_or_relax<E>(edit self, edit kept: KeptFeatures, happens: fn(F64) -> Bool fails E)
+    fails E {
+  require @matches(kept) and @members.size > 0
   proved require @is_linked()
 
   // The limits rely on this: at most 2n records ever move without the nth feature being kept.
-  proved require kept.dimension() == @feature_count or @members.size <= 2 * (kept.dimension() + 1)
+  proved require kept.count() == @feature_count or @members.size <= 2 * (kept.count() + 1)
 
-  claim if succeeds { kept.size() == @links.size + @members.size and @is_linked() }
+  claim if succeeds { @matches(kept) and @is_linked() }
   claim if succeeds {
-    kept.dimension() + @members.size < (old kept).dimension() + old @members.size
+    kept.count() + @members.size < (old kept).count() + old @members.size
   }
 
   // The first feature is given up with at most two records left, the second with four, and so on.
-  claim if kept.dimension() < (old kept).dimension() {
-    kept.dimension() == (old kept).dimension() - 1 and @members.size <= 2 * (old kept).dimension()
+  claim if kept.count() < (old kept).count() {
+    kept.count() == (old kept).count() - 1 and @members.size <= 2 * (old kept).count()
   }
 
   // A feature is only given up if no move along the links would keep it.
-  claim if (old kept).first_dependency() is some(move) and move.size <= old @links.size {
-    kept.dimension() == (old kept).dimension()
-  }
+  claim if (old kept).find_move() is not none { kept.count() == (old kept).count() }
 
-  coefficients = kept.first_dependency() else return kept.shorten()
-  if coefficients.size > @links.size { return kept.shorten() }
-
+  coefficients = kept.find_move() else return kept.give_up_last()
   decided = @step(coefficients, happens)
-  for earlier, position in decided {
-    invariant kept.size() == @links.size + @members.size + decided.size - earlier
+  @repair(edit kept, decided)
+}
 
-    kept.remove(@links.size + position)
-  }
+// Whether `kept` has as many links and members as the pool.
+fn Pool.matches(self, kept: KeptFeatures) -> Bool {
+  kept.link_count == @links.size and kept.member_count() == @members.size
+}
 
-  removed = @relink()
-  spec before = kept.size()
-  for earlier, position in removed {
-    invariant kept.size() == before - earlier
+// Relinks the members that a step left, and makes the same changes to `kept`. It takes the
+// positions that the step removed members from, in turn.
+fn Pool.repair(edit self, edit kept: KeptFeatures, decided: [Size]) {
+  require kept.link_count == @links.size and kept.member_count() == @members.size + decided.size
 
-    kept.remove(position)
-  }
+  claim @matches(kept) and @is_linked()
+  claim identical(@members, old @members) and kept.count() == (old kept).count()
 
-  for position in kept.size() - @members.size..@links.size {
-    invariant kept.size() == position + @members.size
+  for position in decided { kept.remove_member(position) }
+  for position in @relink() { kept.remove_link(position) }
 
-    kept.insert(position, List.filled(position, 0.0) + @direction([@links[position]], [1.0]))
-  }
+  // The links that `kept` doesn't have yet are the new ones, which `relink` put at the end.
+  for link in @links[kept.link_count..] { kept.push_link(@direction([link], [1.0])) }
 }
 
 pub fn Pool.undecided(self) -> List<Size> { @members.map(member => member.record) }

@@ -92,15 +92,15 @@ test "the landing keeps every share, and the earlier totals as it gives up each 
   var rng = random.new(seed)
   (rows, groups) = (any_rows(edit rng, count, feature_count), any_groups(edit rng, count))
   var pool = fly_all(rows, groups, chance => rng.chance(chance))
-  var kept = pool.prefixes()
+  var kept = pool.all_features()
   while not pool.undecided().is_empty() {
-    kept_before = kept.dimension()
+    kept_before = kept.count()
     pool.step_or_relax(edit kept, chance => rng.chance(chance))
-    if kept.dimension() < kept_before {
-      expect kept.dimension() == kept_before - 1 and pool.undecided().size <= 2 * kept_before
+    if kept.count() < kept_before {
+      expect kept.count() == kept_before - 1 and pool.undecided().size <= 2 * kept_before
     }
 
-    for feature in 0..kept.dimension() { expect keeps_total(rows, pool.weights(rows), feature) }
+    for feature in 0..kept.count() { expect keeps_total(rows, pool.weights(rows), feature) }
     for group in groups { expect pool.keeps_share(rows, group) }
   }
 }
