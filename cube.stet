@@ -66,7 +66,7 @@ pub fn draw<T>(
     }
   }
 
-  // A feature is too large just when its magnitudes ÷ probabilities add up to over 1e308.
+  // A feature is too large just when its records' swings add up to over 1e308.
   claim if succeeds {
     every feature in 0..result.balances.size {
       weighted_total(records, probability_of, features_of, feature) <= 1e308
@@ -108,9 +108,10 @@ pub fn draw<T>(
 // Those are the largest imbalances that are acceptable, in the features' order and units. Infinity
 // means no limit, and features past the end of the list have none.
 //
-// A limit is too tight if it's under the sum of the uncertain records' largest magnitudes ÷
-// probabilities: the largest one for the first feature, the largest two for the second, and so on.
-// That's decided before `uniform` is called, so trying again won't help.
+// A record's swing in a feature is its magnitude ÷ its probability. A feature's worst case is the
+// sum of the uncertain records' largest swings: one for the first feature, two for the second, and
+// so on. A limit under that is too tight, which is decided before `uniform` is called, so trying
+// again won't help.
 pub fn draw_within<T>(
   records: [T],
   probability_of: fn(T) -> F64,
@@ -206,7 +207,7 @@ pub fn draw_by_groups<T, Label: Key>(
     }
   }
 
-  // A feature is too large just when its magnitudes ÷ probabilities add up to over 1e308.
+  // A feature is too large just when its records' swings add up to over 1e308.
   claim if succeeds {
     every feature in 0..result.balances.size {
       weighted_total(records, probability_of, features_of, feature) <= 1e308
@@ -276,8 +277,7 @@ pub fn draw_by_groups<T, Label: Key>(
 
 // Draws the sample that `draw_by_groups` would, but only if no sample could be further off than
 // `limits`. Those are as for `draw_within`, and are on the whole population's totals. By groups, a
-// limit has to cover twice as many records: two for the first feature, four for the second, and so
-// on.
+// worst case has twice as many swings: two for the first feature, four for the second, and so on.
 pub fn draw_by_groups_within<T, Label: Key>(
   records: [T],
   label_of: fn(T) -> Label,

@@ -1,13 +1,13 @@
 // Decides whether a draw can keep to its caller's limits on the imbalance.
 //
-// That's settled from the records alone, by the worst that the rounding could do. Failing only the
-// samples that miss a limit would bias the ones that are left.
+// That's settled from the records alone, by each feature's worst case. Failing only the samples
+// that miss a limit would bias the ones that are left.
 import math
 import sorted
 import ./population { Population }
 import ./positions { are_ascending_positions, positions_where }
 
-// A limit may fall short of the worst imbalance by this share of it, since a caller who works that
+// A limit may fall short of the worst case by this share of it, since a caller who works that
 // out will round it differently.
 const shortfall_tolerance = 1e-12
 
@@ -20,18 +20,18 @@ BadLimit is Shown {
   }
 }
 
-// A limit that the rounding might break.
+// A limit that's under its feature's worst case, so the rounding might break it.
 pub data LimitTooTight {
   feature: Size,
   limit: F64,
 
-  // The uncertain record with the largest magnitude ÷ probability in that feature, or the first of
-  // any that tie.
+  // The uncertain record with the largest swing (magnitude ÷ probability) in that feature, or the
+  // first of any that tie.
   record: Size,
 
   // The fewest records that get this limit accepted once they're certain, which may be all of the
-  // uncertain ones. They're by descending magnitude ÷ probability, with ties in list order, so they
-  // begin with `record`.
+  // uncertain ones. They're by descending swing, with ties in list order, so they begin with
+  // `record`.
   to_make_certain: List<Size>,
 }
 
@@ -79,7 +79,7 @@ pub fn check_limits(population: Population, limits: [F64], rounded_per_feature: 
     identical(limit, limits[feature]) and limit.is_finite()
   }
 
-  // The record to blame is uncertain. No other has a wider swing, and no earlier one has the same.
+  // The record to blame is uncertain. No other has a larger swing, and no earlier one has the same.
   claim if fails LimitTooTight { feature, record, .. } {
     not population.is_certain(record) and every other in 0..population.size() {
       if not population.is_certain(other) {
@@ -96,28 +96,59 @@ pub fn check_limits(population: Population, limits: [F64], rounded_per_feature: 
       and every listed in to_make_certain { not population.is_certain(listed) }
   }
 
+  if find_bad_limit(population, limits) is some(position) { fail BadLimit { position } }
+
+  uncertain = positions_where(population.size(), record => not population.is_certain(record))
+  feature = find_tight_limit(population, uncertain, limits, rounded_per_feature) else return
+  fail describe_tight_limit(population, uncertain, feature, limits[feature], rounded_per_feature)
+}
+
+fn find_bad_limit(population: Population, limits: [F64]) -> Size? {
   for position, limit in limits {
     invariant population.size() == 0 or position <= population.feature_count
 
     has_feature = position < population.feature_count or population.size() == 0
-    if not (limit >= 0.0 and has_feature) { fail BadLimit { position } }
+    if not (limit >= 0.0 and has_feature) { return position }
   }
 
-  uncertain = positions_where(population.size(), record => not population.is_certain(record))
-  if uncertain.is_empty() { return }
+  none
+}
+
+// Returns the most important feature whose limit is too tight.
+fn find_tight_limit(
+  population: Population,
+  uncertain: [Size],
+  limits: [F64],
+  rounded_per_feature: Size,
+) -> Size? {
+  if uncertain.is_empty() { return none }
 
   for feature, limit in limits {
     if limit == F64.infinity() { continue }
 
     swings = uncertain.map(record => swing(population, record, feature))
-    rounded_count = rounded_per_feature * (feature + 1)
-    if is_too_tight(limit, swings, rounded_count) {
-      ranked = rank_by_swing(population, uncertain, feature)
-      ranked_swings = ranked.map(record => swing(population, record, feature))
-      needed = count_to_make_certain(limit, ranked_swings, rounded_count)
-      fail LimitTooTight { feature, limit, record: ranked[0], to_make_certain: ranked[..needed] }
-    }
+    if is_too_tight(limit, worst_case(swings, feature, rounded_per_feature)) { return feature }
   }
+
+  none
+}
+
+// Lists the records with the largest swings, until the limit isn't too tight for the rest. Leaving
+// one out never makes the worst case worse, so it can search by halves.
+fn describe_tight_limit(
+  population: Population,
+  uncertain: [Size],
+  feature: Size,
+  limit: F64,
+  rounded_per_feature: Size,
+) -> LimitTooTight {
+  ranked = rank_by_swing(population, uncertain, feature)
+  swings = ranked.map(record => swing(population, record, feature))
+  needed = swings.size.partition_point(count => {
+    is_too_tight(limit, worst_case(swings[count..], feature, rounded_per_feature))
+  })
+
+  LimitTooTight { feature, limit, record: ranked[0], to_make_certain: ranked[..needed] }
 }
 
 // The most that rounding a record can move a feature's total.
@@ -127,7 +158,16 @@ fn swing(population: Population, record: Size, feature: Size) -> F64 {
   population.features(record)[feature].abs() / population.probabilities[record]
 }
 
-// Returns the records with the widest swing first, and with ties in list order.
+// The most that rounding could move a feature's total, given the uncertain records' swings. The sum
+// is exact, so their order makes no difference.
+fn worst_case(swings: [F64], feature: Size, rounded_per_feature: Size) -> F64 {
+  rounded_count = rounded_per_feature * (feature + 1)
+  math.exact_sum(sorted.smallest(swings, rounded_count, (a, b) => a > b))
+}
+
+fn is_too_tight(limit: F64, worst: F64) -> Bool { limit < (1.0 - shortfall_tolerance) * worst }
+
+// Returns the records with the largest swing first, and with ties in list order.
 fn rank_by_swing(population: Population, records: [Size], feature: Size) -> List<Size> {
   proved require are_ascending_positions(records, population.size())
   proved require feature < population.feature_count
@@ -142,17 +182,4 @@ fn rank_by_swing(population: Population, records: [Size], feature: Size) -> List
   }
 
   records.sorted_by(record => -swing(population, record, feature))
-}
-
-// Whether rounding so many of the records that have these swings might break the limit. The sum is
-// exact, so the swings' order makes no difference.
-fn is_too_tight(limit: F64, swings: [F64], rounded_count: Size) -> Bool {
-  worst = math.exact_sum(sorted.smallest(swings, rounded_count, (a, b) => a > b))
-  limit < (1.0 - shortfall_tolerance) * worst
-}
-
-// Returns how many of the swings, which are in descending order, have to go for the limit to be
-// accepted. Leaving one out never makes the worst case worse, so it can search by halves.
-fn count_to_make_certain(limit: F64, swings: [F64], rounded_count: Size) -> Size {
-  swings.size.partition_point(count => is_too_tight(limit, swings[count..], rounded_count))
 }

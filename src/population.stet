@@ -1,6 +1,6 @@
 // The numbers that a draw needs from its caller's records, read once and checked.
 
-// The most that a feature's weighted values may add up to. It's a little under the largest F64, so
+// The most that a feature's swings may add up to. It's a little under the largest F64, so
 // that rounding can't push a total over.
 const largest_total = 1e308
 
@@ -36,7 +36,7 @@ pub spec fn is_sound_record(probability: F64, features: [F64], feature_count: In
     and features.all(value => value.is_finite())
 }
 
-// The sum of a feature's magnitudes, each divided by its record's probability.
+// The sum of every record's swing in a feature, which is its magnitude ÷ its probability.
 pub spec fn weighted_total<T: Exact>(
   records: [T],
   probability_of: fn(T) -> F64,

@@ -24,33 +24,29 @@ fn any_plan(edit rng: random.Rng, count: Size, feature_count: Size, is_grouped: 
   Plan { labels: if is_grouped { any_labels(edit rng, rows.size) } else { none }, rows }
 }
 
-fn Plan.weighted(self, record: Size, feature: Size) -> F64 {
-  @rows[record].features[feature] / @rows[record].probability
-}
-
-// Returns the uncertain records by descending magnitude ÷ probability, with ties in list order.
+// Returns the uncertain records by descending swing, with ties in list order.
 fn Plan.ranked(self, feature: Size) -> List<Size> {
   uncertain = positions(@rows.size).filter(record => @rows[record].probability < 1.0)
-  uncertain.sorted_by(record => -@weighted(record, feature).abs())
+  uncertain.sorted_by(record => -@rows[record].swing(feature))
 }
 
-// Returns each feature's smallest generous limit, worked out plainly as NOTES.md defines it.
-fn Plan.generous_limits(self) -> List<F64> {
+// Returns each feature's worst case, worked out plainly as NOTES.md defines it.
+fn Plan.worst_cases(self) -> List<F64> {
   List.filled_by(@rows[0].features.size, feature => {
     count = if @labels is none { feature + 1 } else { 2 * (feature + 1) }
-    @ranked(feature).first_items(count).sum(record => @weighted(record, feature).abs())
+    @ranked(feature).first_items(count).sum(record => @rows[record].swing(feature))
   })
 }
 
-// Returns limits that are on, near or far from the generous ones, and may leave the last few out.
+// Returns limits that are on, near or far from the worst cases, and may leave the last few out.
 fn Plan.any_limits(self, edit rng: random.Rng) -> List<F64> {
-  generous = @generous_limits()
-  generous[..rng.between(0, generous.size)].map(limit => {
+  worst_cases = @worst_cases()
+  worst_cases[..rng.between(0, worst_cases.size)].map(limit => {
     [0.0, limit * rng.float(), limit * (1.0 - 1e-11), limit, limit, unlimited][rng.below(6)]
   })
 }
 
-test "generous limits give the same sample from the same random numbers" (
+test "limits at the worst case give the same sample from the same random numbers" (
   seed: u32,
   count: u8,
   feature_count: FeatureCount,
@@ -58,12 +54,12 @@ test "generous limits give the same sample from the same random numbers" (
   var rng = random.new(seed)
   plan = any_plan(edit rng, count, feature_count, is_grouped: false)
   var same_rng = copy rng
-  expect plan.draw_within(plan.generous_limits(), () => rng.float())
+  expect plan.draw_within(plan.worst_cases(), () => rng.float())
     == plan.draw(() => same_rng.float())
   expect rng.float() == same_rng.float()
 }
 
-test "by groups too, generous limits give the same sample from the same random numbers" (
+test "by groups too, limits at the worst case give the same sample from the same numbers" (
   seed: u32,
   count: u8,
   feature_count: FeatureCount,
@@ -72,7 +68,7 @@ test "by groups too, generous limits give the same sample from the same random n
   plan = any_plan(edit rng, count, feature_count, is_grouped: true)
   (rows, labels) = (plan.rows, plan.labels else panic("it's grouped"))
   var same_rng = copy rng
-  expect draw_groups_within(rows, labels, plan.generous_limits(), () => rng.float())
+  expect draw_groups_within(rows, labels, plan.worst_cases(), () => rng.float())
     == draw_groups(rows, labels, () => same_rng.float())
   expect rng.float() == same_rng.float()
 }
@@ -91,7 +87,7 @@ fn Plan.shortest_start(self, feature: Size, limit: F64) -> List<Size> {
   ranked[..count]
 }
 
-test "a draw fails just for its first limit that isn't generous, and uses no random numbers" (
+test "a draw fails just for its first limit under the worst case, and uses no random numbers" (
   seed: u32,
   count: u8,
   feature_count: FeatureCount,
@@ -99,8 +95,8 @@ test "a draw fails just for its first limit that isn't generous, and uses no ran
 ) {
   var rng = random.new(seed)
   plan = any_plan(edit rng, count, feature_count, is_grouped)
-  (limits, generous) = (plan.any_limits(edit rng), plan.generous_limits())
-  tight = List.filled_by(limits.size, i => limits[i] < generous[i]).find(true)
+  (limits, worst_cases) = (plan.any_limits(edit rng), plan.worst_cases())
+  tight = List.filled_by(limits.size, i => limits[i] < worst_cases[i]).find(true)
   if tight is some(feature) {
     expect plan.draw_within(limits, no_numbers) fails LimitTooTight(refusal)
       and refusal == LimitTooTight {
@@ -117,7 +113,7 @@ test "a draw fails just for its first limit that isn't generous, and uses no ran
 // Works out each imbalance afresh, and expects it to be within its limit.
 fn Plan.expect_within(self, limits: [F64], sample: Sample) {
   for feature, limit in limits {
-    terms = sample.chosen.map(record => @weighted(record, feature))
+    terms = sample.chosen.map(record => @rows[record].features[feature] / @rows[record].probability)
     imbalance = math.exact_sum(terms + @rows.map(one => -one.features[feature]))
     expect imbalance.abs() <= limit * (1.0 + 1e-10)
   }

@@ -35,7 +35,7 @@ fn listing(feature: Size, limit: F64, records: [Size]) -> LimitTooTight {
 
 // Limits that are accepted.
 
-test "a generous limit gives the sample that no limit does" (seed: u32) {
+test "an accepted limit gives the sample that no limit does" (seed: u32) {
   var rng = random.new(seed), same_rng = random.new(seed)
   rows = three_tens(1)
   sample = draw_rows_within(rows, [20.0], () => rng.float())
@@ -66,7 +66,7 @@ test "by groups too, a limit of 0 is met if nothing is left to chance" {
     == GroupedSample<Int> { chosen: [], rounded: [], balances: [], groups: [] }
 }
 
-test "by groups, a generous limit doesn't grow with their number" {
+test "by groups, the worst case doesn't grow with their number" {
   var rng = random.new(each(1..=5))
   sample = draw_groups_within(ones_and_threes(), pairs(2002), [12.0], () => rng.float())
   expect sample.groups.size == 1001 and sample.groups.all(group => group.chosen.size == 1)
@@ -191,7 +191,7 @@ test "the most important feature whose limit is too tight is named" {
   expect Plan.of(three_tens(3)).too_tight([unlimited, 5.0, 5.0]) == listing(1, 5.0, [0, 1, 2])
 }
 
-test "the first uncertain record with the widest swing in that feature is named" {
+test "the first uncertain record with the largest swing in that feature is named" {
   rows = [
     row(1.0, [0.0, 900.0]),
     row(0.9, [50.0, 7.0]),
@@ -254,7 +254,8 @@ test "a huge record that's listed doesn't hide the small ones after it" {
 }
 
 test "a refusal may list every record, and its message only gives the count" {
-  refusal = Plan.of(invoices_in_proportion()).too_tight([14_775.0]) else panic("it isn't generous")
+  refusal =
+    Plan.of(invoices_in_proportion()).too_tight([14_775.0]) else panic("the limit was accepted")
   expect refusal.to_make_certain.sorted() == positions(5000)
   expect "{refusal}"
     == "feature 0 can't be kept within 14775: "
