@@ -43,19 +43,19 @@ pub fn KeptFeatures.find_move(self) -> List<F64>? {
 }
 
 pub fn KeptFeatures.give_up_last(edit self) {
-  require @count() > 0
+  proved require @count() > 0
 
   @vectors.shorten()
 }
 
 pub fn KeptFeatures.remove_member(edit self, position: Size) {
-  require position < @member_count()
+  proved require position < @member_count()
 
   @vectors.remove(@link_count + position)
 }
 
 pub fn KeptFeatures.remove_link(edit self, position: Size) {
-  require position < @link_count
+  proved require position < @link_count
 
   @vectors.remove(position)
   @link_count -= 1
@@ -64,7 +64,7 @@ pub fn KeptFeatures.remove_link(edit self, position: Size) {
 // Adds a link after the others, given the rate at which it changes each member's weight. Its effect
 // combines the members' features at those rates, and takes nothing from the other links.
 pub fn KeptFeatures.push_link(edit self, rates: [F64]) {
-  require rates.size == @member_count()
+  proved require rates.size == @member_count()
 
   @vectors.insert(@link_count, List.filled(@link_count, 0.0) + rates)
   @link_count += 1

@@ -142,6 +142,9 @@ fn describe_tight_limit(
   limit: F64,
   rounded_per_feature: Size,
 ) -> LimitTooTight {
+  proved require are_ascending_positions(uncertain, population.size())
+  proved require feature < population.feature_count
+
   ranked = rank_by_swing(population, uncertain, feature)
   swings = ranked.map(record => swing(population, record, feature))
   needed = swings.size.partition_point(count => {

@@ -156,6 +156,7 @@ pub fn Pool.land<E>(edit self, happens: fn(F64) -> Bool fails E) fails E {
   var kept = @all_features()
   while not @members.is_empty() {
     decreases kept.count() + @members.size
+    invariant @matches(kept)
 
     @step_or_relax(edit kept, happens)
   }
@@ -201,16 +202,32 @@ fn Pool.matches(self, kept: KeptFeatures) -> Bool {
 // Relinks the members that a step left, and makes the same changes to `kept`. It takes the
 // positions that the step removed members from, in turn.
 fn Pool.repair(edit self, edit kept: KeptFeatures, decided: [Size]) {
-  require kept.link_count == @links.size and kept.member_count() == @members.size + decided.size
+  proved require kept.link_count == @links.size
+  proved require kept.member_count() == @members.size + decided.size
+  proved require every earlier, position in decided { position < kept.member_count() - earlier }
 
   claim @matches(kept) and @is_linked()
   claim identical(@members, old @members) and kept.count() == (old kept).count()
 
-  for position in decided { kept.remove_member(position) }
-  for position in @relink() { kept.remove_link(position) }
+  for earlier, position in decided {
+    invariant kept.link_count == @links.size
+    invariant kept.member_count() == @members.size + decided.size - earlier
+
+    kept.remove_member(position)
+  }
+
+  for earlier, position in @relink() {
+    invariant kept.link_count == old @links.size - earlier and kept.member_count() == @members.size
+
+    kept.remove_link(position)
+  }
 
   // The links that `kept` doesn't have yet are the new ones, which `relink` put at the end.
-  for link in @links[kept.link_count..] { kept.push_link(@direction([link], [1.0])) }
+  for position in kept.link_count..@links.size {
+    invariant kept.link_count == position and kept.member_count() == @members.size
+
+    kept.push_link(@direction([@links[position]], [1.0]))
+  }
 }
 
 pub fn Pool.undecided(self) -> List<Size> { @members.map(member => member.record) }

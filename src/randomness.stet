@@ -51,7 +51,18 @@ pub fn happens(chance: F64, uniform: fn() -> F64) -> Bool fails BadRandomNumber 
       and if result { number >= 1.0 - chance - 1e-15 } else { number <= 1.0 - chance + 1e-15 }
   }
 
-  1.0 - next_number(uniform) <= chance
+  drawn = next_number(uniform)
+
+  // Without this lemma, the prover only finds the proof in some of the programs that call a draw.
+  proof subtraction_is_close(drawn, chance)
+  1.0 - drawn <= chance
+}
+
+proof fn subtraction_is_close(number: F64, chance: F64) {
+  spec are_in_range = 0.0 <= number < 1.0 and 0.0 <= chance <= 1.0
+
+  claim if are_in_range and 1.0 - number <= chance { number >= 1.0 - chance - 1e-15 }
+  claim if are_in_range and not (1.0 - number <= chance) { number <= 1.0 - chance + 1e-15 }
 }
 
 // Every call of `uniform` has to go through here, or the claims about random numbers won't see it.

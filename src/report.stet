@@ -50,6 +50,16 @@ pub data Group<Label> {
 // Takes the walk's verdict on the uncertain records, and those that it rounded, in any order.
 pub fn describe_sample(population: Population, is_chosen: [Bool], rounded: [Size]) -> Sample {
   proved require is_chosen.size == population.size()
+  proved require rounded.all_distinct(i => i) and every i in rounded { i < population.size() }
+
+  claim result.balances.size == population.feature_count
+  claim are_ascending_positions(result.chosen, population.size())
+  claim every i in 0..population.size() {
+    if population.is_certain(i) { result.chosen.has(i) }
+  }
+
+  claim are_ascending_positions(result.rounded, population.size())
+  claim result.rounded.size == rounded.size and every i in result.rounded { rounded.has(i) }
 
   chosen = positions_where(population.size(), record => {
     population.is_certain(record) or is_chosen[record]

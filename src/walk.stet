@@ -96,7 +96,7 @@ fn Walk.advance<E>(edit self, edit basis: Basis, happens: fn(F64) -> Bool fails 
     decreases @backlog(basis)
 
     :dependent(direction) = basis.add(@walkers[basis.size()].features) else continue
-    decided = take_step(edit @walkers, edit @is_chosen, direction, happens)
+    decided = @step(direction, happens)
     for earlier, position in decided {
       invariant basis.size() <= @walkers.size + decided.size - earlier
 
@@ -118,6 +118,7 @@ pub fn Walk.land<E>(edit self, happens: fn(F64) -> Bool fails E) fails E {
   var kept = Prefixes.new(@walkers.map(walker => walker.features), @feature_count)
   while not @walkers.is_empty() {
     decreases kept.dimension() + kept.size()
+    invariant kept.size() == @walkers.size
     invariant Prefixes.first_dependency.calls.size + kept.dimension() + kept.size()
       <= @feature_count + (old self).undecided_count()
 
@@ -136,12 +137,25 @@ fn Walk.step_or_relax<E>(edit self, edit kept: Prefixes, happens: fn(F64) -> Boo
   }
 
   direction = kept.first_dependency() else return kept.shorten()
-  decided = take_step(edit @walkers, edit @is_chosen, direction, happens)
-  for position in decided { kept.remove(position) }
+  decided = @step(direction, happens)
+  prove every earlier, position in decided { position < kept.size() - earlier }
+  for earlier, position in decided {
+    invariant kept.size() == @walkers.size + decided.size - earlier
+
+    kept.remove(position)
+  }
 }
 
 pub fn Walk.undecided(self) -> List<Size> { @walkers.map(walker => walker.record) }
 
 pub fn Walk.leftovers(self) -> List<Leftover> {
   @walkers.map(walker => Leftover { record: walker.record, weight: walker.weight })
+}
+
+// Takes a step, and returns the positions that it removed decided walkers from, in turn.
+fn Walk.step<E>(edit self, direction: [F64], happens: fn(F64) -> Bool fails E) -> List<Size>
+    fails E {
+  require 1 <= direction.size <= @walkers.size
+
+  take_step(edit @walkers, edit @is_chosen, direction, happens)
 }
