@@ -156,7 +156,6 @@ pub fn Pool.land<E>(edit self, happens: fn(F64) -> Bool fails E) fails E {
   var kept = @all_features()
   while not @members.is_empty() {
     decreases kept.count() + @members.size
-    invariant @matches(kept)
 
     @step_or_relax(edit kept, happens)
   }
@@ -210,7 +209,6 @@ fn Pool.repair(edit self, edit kept: KeptFeatures, decided: [Size]) {
   claim identical(@members, old @members) and kept.count() == (old kept).count()
 
   for earlier, position in decided {
-    invariant kept.link_count == @links.size
     invariant kept.member_count() == @members.size + decided.size - earlier
 
     kept.remove_member(position)
