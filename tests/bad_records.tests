@@ -45,7 +45,7 @@ test "a feature at the limit of 1e308 gives finite totals, and one just over it 
   expect draw_rows(rows + [row(1.0, [1e293])], no_numbers) fails Invalid.too_large(0)
 }
 
-test "by groups, a refusal is about the first bad record in the whole list, and uses no random numbers" {
+test "by groups, a refusal is about the first bad record in the whole list" {
   rows = [row(0.5, [1.0]), row(0.0, [1.0]), row(0.5, [F64.infinity()])]
   labels: List<Text> = ["a", "b", "a"]
   expect draw_groups(rows, labels, no_numbers) fails Invalid.probability(1)
