@@ -45,6 +45,9 @@ pub fn KeptFeatures.find_move(self) -> List<F64>? {
 pub fn KeptFeatures.give_up_last(edit self) {
   proved require @count() > 0
 
+  claim @count() == (old self).count() - 1
+  claim @link_count == old @link_count and @member_count() == (old self).member_count()
+
   @vectors.shorten()
 }
 

@@ -118,7 +118,6 @@ pub fn Walk.land<E>(edit self, happens: fn(F64) -> Bool fails E) fails E {
   var kept = Prefixes.new(@walkers.map(walker => walker.features), @feature_count)
   while not @walkers.is_empty() {
     decreases kept.dimension() + kept.size()
-    invariant kept.size() == @walkers.size
     invariant Prefixes.first_dependency.calls.size + kept.dimension() + kept.size()
       <= @feature_count + (old self).undecided_count()
 
@@ -137,13 +136,7 @@ fn Walk.step_or_relax<E>(edit self, edit kept: Prefixes, happens: fn(F64) -> Boo
   }
 
   direction = kept.first_dependency() else return kept.shorten()
-  decided = @step(direction, happens)
-  prove every earlier, position in decided { position < kept.size() - earlier }
-  for earlier, position in decided {
-    invariant kept.size() == @walkers.size + decided.size - earlier
-
-    kept.remove(position)
-  }
+  for position in @step(direction, happens) { kept.remove(position) }
 }
 
 pub fn Walk.undecided(self) -> List<Size> { @walkers.map(walker => walker.record) }
@@ -156,6 +149,14 @@ pub fn Walk.leftovers(self) -> List<Leftover> {
 fn Walk.step<E>(edit self, direction: [F64], happens: fn(F64) -> Bool fails E) -> List<Size>
     fails E {
   require 1 <= direction.size <= @walkers.size
+
+  claim if succeeds {
+    result.size >= 1 and @walkers.size == old @walkers.size - result.size
+  }
+
+  claim if succeeds {
+    every earlier, position in result { position < old @walkers.size - earlier }
+  }
 
   take_step(edit @walkers, edit @is_chosen, direction, happens)
 }
