@@ -1,9 +1,15 @@
 # cube
-Balanced sampling by the cube method, for Stet programs. It draws a random sample of any records, in
-which each is chosen with the probability that you give it, and whose estimated totals stay close to
-the population's on the features that you care about.
+This Stet package draws a random sample that resembles the population it came from, by the cube
+method. You give each record a probability of being chosen, and some numbers that you care about,
+called its *features*. The sample honours those probabilities, and its estimate of each feature's
+total stays close to the true one. An auditor could pick invoices that are balanced on value and
+region, and a test runner could pick a representative subset of its cases.
 
-Add it with `stet add PATH/TO/cube stats/cube`, and call `draw`:
+A draw takes a random walk that pushes each probability towards 0 or 1 without changing any total.
+It then *rounds* the last few records, by giving up the features from least to most important.
+
+## Drawing a sample
+Add the package with `stet add PATH/TO/cube stats/cube`, and call `draw`:
 
 ```stet
 import random
@@ -18,7 +24,7 @@ fn main() {
   sample = cube.draw(
     invoices,
     _ => 0.05,  // Each record's probability.
-    invoice => [0.05, if invoice.is_foreign { 1.0 } else { 0.0 }, invoice.dollars],  // Its features.
+    invoice => [0.05, if invoice.is_foreign { 1.0 } else { 0.0 }, invoice.dollars],  // Features.
     () => rng.float(),
   )
 
@@ -30,15 +36,17 @@ fn main() {
 That picks exactly 50 invoices, of which exactly 10 are foreign. demo/main.stet compares a balanced
 sample with a simple one, and `stet run demo/main.stet` builds and runs it.
 
-## What you pass
-- **A probability** is above 0 and at most 1.
+### What you pass
+- **A probability** is above 0 and at most 1. A record is *certain* if that's exactly 1, and
+  *uncertain* otherwise.
 - **Features** are finite numbers, the same count for every record, **most important first**.
-  - To fix the sample's size, make the probability the first feature. The size is then the sum of
-    the probabilities, rounded up or down if that isn't whole.
+  - The sample's size is only fixed if you ask, by making the probability the first feature. It's
+    then the sum of the probabilities, rounded up or down if that isn't whole.
   - To fix each group's share, [draw by groups](#drawing-by-groups).
   - Units don't matter, and features may repeat each other.
 - **Random numbers** are independent, uniform, at least 0 and below 1. A draw takes at most two per
-  record, and the same records and numbers give the same sample.
+  uncertain record, and the same records and numbers give the same sample. It visits the records in
+  a random order, so the order of your list has no effect on which samples are likely.
 
 **Each random number needs at least 15 random decimal digits,** which `rng.float()` has. Coarser
 ones bias the sample without any failure or large imbalance, since a draw can't tell how fine its
@@ -56,22 +64,26 @@ fn join_digits(groups: [Int; 5]) -> F64 {
 }
 ```
 
-## What you get
+### What you get
 | Field | What it holds |
 |-|-|
 | `chosen` | The positions of the chosen records, in ascending order. |
 | `rounded` | The positions of the last few records, at most one per feature, which were decided by giving up features from last to first. They're in ascending order, and may or may not be chosen. |
 | `balances` | For each feature, its `total`, the sample's `estimate` (the sum of value ÷ probability) and the `imbalance` (estimate − total). It's empty if there are no records. |
 
-Only the rounded records cause imbalance. Each can move a total by up to its value ÷ probability,
-and at most one of them moves the first feature's, two the second's, and so on. **An outlier can
-make the imbalance large.** Give such a record a higher probability, or 1. Don't draw again until
-you like the imbalance, since that changes the probabilities. [Set a limit](#limiting-the-imbalance)
-instead.
+Only the rounded records cause imbalance. Each can move a total by up to its *swing* in that
+feature, which is its value's magnitude ÷ its probability. At most one of them moves the first
+feature's total, two the second's, and so on.
+
+**An outlier can make the imbalance large.** Give such a record a higher probability, or 1.
+
+**Don't draw again until you like the imbalance,** since that changes the probabilities.
+[Set a limit](#limiting-the-imbalance) instead.
 
 `draw` fails with `cube.Invalid` for a bad `probability`, a different `feature_count`, a feature
-that's `not_finite`, or one that's `too_large`, which means that its magnitudes ÷ probabilities add
-up to over 1e308. It fails with `cube.BadRandomNumber` for a random number that's out of range.
+that's `not_finite`, or one that's `too_large`, which means that its swings add up to over 1e308.
+If several records are bad, the refusal is about the first of them. It fails with
+`cube.BadRandomNumber` for a random number that's out of range.
 
 ## Drawing by groups
 To draw from each branch, district or other group (stratum), call `draw_by_groups`. It also takes a
@@ -104,7 +116,8 @@ fn main() {
   }
 }
 ```
-That picks exactly 100 invoices, with 33 or 34 from each branch. `stet run demo/groups.stet` runs it.
+That picks exactly 100 invoices, with 33 or 34 from each branch. `stet run demo/groups.stet` runs
+it.
 
 - **Each group gets its share,** which is the sum of its probabilities, rounded down or up if that
   isn't whole. This needs no feature, and is never given up. Certain records count towards it.
@@ -184,24 +197,23 @@ That's refused once, makes the three large invoices certain, and then draws.
 A sample that you get is within your limits, up to floating-point error. It's the one that the same
 random numbers give without limits, so each record still has its probability.
 
-**A draw fails with `cube.LimitTooTight` exactly when a limit is under the worst that the rounding
-could do.** For a feature, take each record whose probability is below 1, and divide its magnitude
-by its probability. The worst case is the sum of the largest few of those, or of all if there are
-fewer:
+**A draw fails with `cube.LimitTooTight` exactly when a limit is under its feature's *worst case*.**
+That's the most that the rounding could do. It's the sum of the uncertain records' largest few
+swings, or of all of them if there are fewer:
 
 | Feature | First | Second | nth |
 |-|-|-|-|
 | `draw_within` | the largest one | the largest 2 | the largest n |
 | `draw_by_groups_within` | the largest 2 | the largest 4 | the largest 2n |
 
-A limit may fall short of that sum by 1e-12 of it, in case you round it differently. The failure is
-about the most important feature whose limit is too tight:
+A limit may fall short of the worst case by 1e-12 of it, in case you round it differently. The
+failure is about the most important feature whose limit is too tight:
 
 | Field | What it holds |
 |-|-|
 | `feature`, `limit` | That feature and its limit. |
-| `record` | The uncertain record with the largest magnitude ÷ probability in that feature, or the first of any that tie. |
-| `to_make_certain` | The fewest records that get that limit accepted once they're certain. They're ranked by magnitude ÷ probability, largest first, with ties in list order, so they begin with `record`. The message only says how many there are. |
+| `record` | The uncertain record with the largest swing in that feature, or the first of any that tie. |
+| `to_make_certain` | The fewest records that get that limit accepted once they're certain. They're ranked by swing, largest first, with ties in list order, so they begin with `record`. The message only says how many there are. |
 
 Give all the listed records a probability of 1, and that limit is accepted. With any one of them
 left as it was, it isn't. A later feature's limit may still be refused, with a list of its own. You
@@ -255,102 +267,75 @@ Judging limits takes one more pass over the records for each. With a million rec
 that added about 0.05 s. A refusal also sorts the records, and took under 0.2 s for a million,
 however many it listed.
 
-## What's proved
+## What's proved, and what's only tested
 The proofs cover which records a sample can name, what's refused, and that a draw ends. **Each
 record's chance, the balance of the totals, each group's share and keeping within your limits are
-[only tested](#whats-only-tested).**
+only tested.**
 
-The rules below are proved for any probabilities, features and random numbers, by the claims in
-cube.stet and src/. They assume that your functions return, and that a record's numbers and label
-depend only on the record. Draws by groups are proved for labels that are whole numbers.
+The tables give each rule once, and **whatever isn't in its "Proved" column is only tested.** A
+proof holds for any probabilities, features and random numbers, and for all four draws unless its
+row names some. It assumes that your functions return, and that a record's numbers and label depend
+only on the record. Draws by groups are proved for labels that are whole numbers.
 
-**Every draw**
-- A sample has only real records, in ascending order, none of them twice, and every one whose
-  probability is 1.
-- `rounded` lists at most one record per feature, or two by groups. That those explain the
-  imbalance is only tested.
-- No sample is drawn if a probability is out of range, a feature isn't finite or the feature counts
-  differ.
-- A `BadRandomNumber` holds a number that's out of range.
-- A draw always ends. It never panics, apart from one check at run time, that a random position is
-  in range.
+### The sample
+| Rule | Proved | How the rest is tested |
+|-|-|-|
+| A sample has only real records, in ascending order, none of them twice, and every certain one. | All of it is proved. | |
+| Each record is chosen with its probability. | The random numbers that say yes to a given chance make up that share of the range, to within 1e-15. | On small populations, the tests find exactly which random numbers lead to each sample. Their shares agree to ten digits, give or take 2^-53 per record. Given exact chances, the walk agrees to ten digits down to 1e-250. The tests also count real draws, including ones from 15 joined digits. |
+| Totals are reproduced apart from the rounded records. | `rounded` lists at most one record per feature, or two by groups. For `draw` and `draw_by_groups`, those are real, uncertain, different and in ascending order. | The tests include ties, outliers, features that nearly repeat each other or add up to nothing, units from 1e-150 to 1e150, and every outcome of small populations. |
+| Features are given up from last to first, and only when no move keeps them. | By groups, the rounding starts with every feature kept, and each step gives up at most one. It only gives up the nth once at most 2n records are undecided and its search has found no move. | By groups, each step is compared with an exact count of the features that could be kept, for up to 30 features. Without groups, each sample's chance is compared with a plain version's. |
+| A first feature in proportion to the probabilities fixes the size, and is reproduced if they add up to a whole number. | Nothing is proved. | The tests draw with and without groups. |
+| The reported totals, estimates and imbalances are right. | Nothing is proved. | The tests work them out afresh. |
+| The records' order, the features' units and the labels' spelling change no sample's chance. | Nothing is proved. | The tests reorder, convert and respell them, and check that every order of visiting is equally likely. |
 
-**`draw` and `draw_by_groups`.** The draws with limits are only tested to give the same samples, and
-so to keep these rules too.
-- `rounded` has only real records whose probability is below 1, in ascending order, none of them
-  twice.
-- No sample is drawn if a feature is too large.
-- Records are only refused for a fault that they really have. When a refusal names a record, no
-  earlier one has a bad probability, feature count or value. Whether `too_large` comes before or
-  after another fault is only tested.
-- Each label is listed once, with its true count of records. A group's `chosen` has just the
-  sample's records with that label. Its `rounded` has only its own records whose probability is
-  below 1, and at most one per feature, plus one. Both are in ascending order. The groups' order,
-  `share` and `balances` are only tested.
-- With n records and p features, `draw`'s walk holds at most p + 1 records at a time. It looks for a
-  direction among them at most 2n times, and at most 2p more for the rounding. The time that a draw
-  takes is only tested.
-- By groups, the rounding starts with every feature kept, and each step gives up at most one. It
-  only gives up the nth once at most 2n records are undecided, and its search has found no move that
-  keeps it. That the search finds such a move whenever there is one, and that the move really keeps
-  those features' totals, are only tested.
+### Groups
+| Rule | Proved | How the rest is tested |
+|-|-|-|
+| Each group gets its share. | Nothing is proved. | Over every outcome of small populations, the chance of a miss is under 1e-11. |
+| Each group's totals are reproduced apart from its rounded records. | For `draw_by_groups`, a group's `rounded` has only its own uncertain records, in ascending order, and at most one per feature, plus one. | The tests include a group of tiny values beside one of huge values. |
+| What's reported of each group is true. | For `draw_by_groups`, each label is listed once with its true count of records, and its `chosen` has just the sample's records with that label, in ascending order. | The tests work out the groups' order, `share` and `balances` afresh, and try labels of other types. |
 
-**Limits**
-- No sample is drawn if a limit is bad. No limit is blamed if a record has a bad probability,
-  feature count or value.
-- The check of the limits reports the first bad one, ahead of any that's too tight, and never calls
-  a good one bad.
-- When that check finds a limit too tight, it reports that feature's own limit, which is finite.
-  Which limits are too tight is only tested.
-- A `LimitTooTight` names a record whose probability is below 1. The check picks the one that it
-  measures as largest, or the first of any that tie. That it measures your feature's magnitude ÷
-  probability is only tested.
-- The records that it lists all have probabilities below 1, and the check lists none twice. That
-  they're enough, and the fewest, is only tested.
+### Limits
+"The check" is `check_limits`, the function that judges the limits before a draw begins.
 
-**Random numbers.** These rules cover the one function that takes and checks your numbers. That no
-number gets around it is only tested.
-- A draw with limits uses no random number until the limits have been accepted, and none if it
-  refuses a record or a limit.
-- `draw` uses none if it refuses a record. For `draw_by_groups`, that's only tested.
-- A number that's out of range never leads to a sample. By groups, that's only tested.
-- Given a step's chance, the walk takes the step with that chance, to within 1e-15. Working out the
-  chance is only tested.
+| Rule | Proved | How the rest is tested |
+|-|-|-|
+| A sample is within its limits, and is the same as without them. | Nothing is proved. | The tests try the tightest limits that are accepted, and by groups, 101 features. |
+| A draw fails for the first limit that's under its worst case. | When the check finds a limit too tight, it reports that feature's own limit, which is finite. | Refusals are compared with a plain version's. |
+| A refusal names the uncertain record with the largest swing, and lists the fewest that have to be certain. | The named and listed records are all uncertain. The check lists none twice, and names the one that it measures as largest, or the first of any that tie. | The list is compared with a plain version's. The tests also make those records certain, and try sparing each one. |
+| A bad limit is refused, after any bad record and before any limit that's too tight. | No sample is drawn if a limit is bad. No limit is blamed if a record has a bad probability, feature count or value. The check reports the first bad limit, ahead of any that's too tight, and never calls a good one bad. | An example has a feature that's too large beside a bad limit. |
 
-## What's only tested
-- **Each record is chosen with its probability.** On small populations, the tests find exactly which
-  random numbers lead `draw` to each sample, and add up their shares. Those agree to ten digits,
-  give or take 2^-53 per record. The walk by itself, given exact chances, agrees to ten digits for
-  probabilities down to 1e-250. The tests also count real draws, and without groups, compare each
-  whole sample's chance with a plain version's.
-- **Totals are reproduced apart from the rounding,** to within the floating-point error above, and
-  features are given up in order. The tests include ties, outliers, features that nearly repeat each
-  other or add up to nothing, units from 1e-150 to 1e150, and every outcome of small populations.
-- **By groups, a feature is never given up while a less important one is kept, or before it has to
-  be.** For up to 30 features, each step of the rounding is compared with an exact count of the
-  features that could still be kept. Limits by groups are also tested with 101 features.
-- **Each group gets its share,** and a fixed size is met, with or without groups. Over every outcome
-  of small populations, the chance that a group misses its share is under 1e-11.
-- A first feature in proportion to probabilities that add up to a whole number is reproduced, with
-  or without groups.
-- Each group's own totals are reproduced apart from its rounding, even beside far larger values.
-- Labels that aren't whole numbers form groups in the same way.
-- **A sample is within its limits,** even the tightest that are accepted, and is the same as without
-  them. A draw fails for just the limits that a plain version says, and names the first of them.
-- **Making a refusal's listed records certain gets that limit accepted,** and none of them can be
-  spared. The list is the one that a plain version gives.
-- The reported totals, estimates and imbalances are right.
-- Every order of visiting the records is equally likely, so listing them differently changes no
-  sample's chance. Nor do a feature's units or the labels' spelling.
-- Certain records use no random numbers, and don't affect which others are chosen. A draw takes at
-  most two numbers for each uncertain record.
-- Numbers that are joined from 15 digits give 2,000 samples the right average size, and the right
-  share of small invoices.
-- A bad random number is refused at once, and good ones always give a sample.
-- Time grows linearly up to a million records, with even, uneven and certain probabilities,
-  and with dense features, sparse groups, repeated features and outliers. By groups, it does so for
-  one group, groups of ten and a group per record.
-- Limits never triple a draw's time, for up to a million records or 4,000 features. A refusal
-  takes under 10 s for a million records, even if it lists them all.
-- The rounding takes at most 4·log₂ p times as long as the walk before it, for up to 10,000 features.
-  By groups, it takes at most 20·log₂ p times as long as the walk that cancels the groups' errors.
+### Records and random numbers
+The proofs about random numbers cover the one function that takes and checks them, and assume that
+no number gets around it.
+
+| Rule | Proved | How the rest is tested |
+|-|-|-|
+| A population with a bad record is refused, for the first such record. | No sample is drawn if a probability is out of range, a feature isn't finite or the feature counts differ. `draw` and `draw_by_groups` also draw none if a feature is too large, and only refuse records for a fault that they have. When those two name a record, no earlier one has a bad probability, feature count or value. | The tests mix the four faults in every order, and have all four draws refuse the same records. |
+| A refused record or limit uses no random number. | It's proved for every draw but `draw_by_groups`. A draw with limits uses none until they've been accepted. | The tests pass a source of numbers that panics. |
+| A bad random number is refused at once, and good ones always give a sample. | A `BadRandomNumber` holds a number that's out of range. For `draw` and `draw_within`, such a number never leads to a sample. | The tests put a bad number at each point of a draw. |
+| An uncertain record takes at most two random numbers. A certain one takes none, and changes no other's fate. | Nothing is proved. | The tests replay the same numbers with and without certain records. |
+
+### Time
+| Rule | Proved | How the rest is tested |
+|-|-|-|
+| A draw always ends, and never panics. | That it ends is proved. So is that it never panics, apart from one check at run time, that a random position is in range. | The tests try that check with the smallest and largest random numbers. |
+| Time grows linearly with the records. | With n records and p features, `draw`'s walk holds at most p + 1 records at a time. It looks for a direction at most 2n times, and at most 2p more for the rounding. | Scripts time up to a million records of several shapes, and by groups, one group, groups of ten and a group per record. |
+| The rounding never takes far longer than the walk before it. | Nothing is proved. | For up to 10,000 features, a script allows it 4·log₂ p times as long, or 20·log₂ p times the walk that cancels the groups' errors. |
+| Limits add little time, and a refusal takes seconds at most. | Nothing is proved. | Scripts check that limits never triple a draw's time, for up to a million records or 4,000 features, and that listing a million records takes under 10 s. |
+
+## Working on the package
+NOTES.md has the rules that must always hold. A change has to pass `stet prove --thorough`, and then
+`stet test --thorough --scripts`.
+
+| Where | What's there |
+|-|-|
+| cube.stet | The four draws and their claims. proved.stet has them proved for any numbers. |
+| src/ | The parts of a draw, with their tests. Start with walk.stet, and for groups, strata.stet and pool.stet. |
+| cube.tests, tests/ | Examples and laws of the draws, filed by subject. |
+| tests/support/, src/fixtures.tests | The helpers that the tests and scripts share, and made-up populations. |
+| test/ | Scripts that time large draws. |
+| demo/ | Small programs that use the package. |
+
+The spec functions and the plain models look like copies of the code that they check. Keep them
+apart from it, or one slip would change both.
